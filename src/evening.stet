@@ -1,0 +1,102 @@
+// The timetable of an evening: what the kitchen will talk about and when, whatever Kit does.
+//
+// After the opening come three rounds. In each, every relative has a quiet moment, with a stretch
+// of talk before it. Then the family votes, and goes to bed.
+import random
+import ./family { Grievance, Relative }
+
+// There are few enough evenings that the tests play every one.
+pub const count = 999
+pub type Number = Int where 1 <= it <= count
+pub type Round = Int where 0 <= it <= 2
+
+pub const vote_starts = 270
+pub const lights_out = 280
+
+// The opening lasts until Kit's first words can land, so that an instant answer meets the mustard.
+const opening_length = 40
+
+// These fill the time before the vote. They're shuffled so that no quiet moment can be timed by the
+// clock alone.
+const talk_lengths: List<Int> = [12, 13, 14, 15, 16, 17, 17, 18, 18]
+
+pub type HouseTalk = opening | offer | roof | stairs | vote
+pub type Trifle = mustard | tooth | spider | moustache | smell | gnome | recorder | marrow
+pub type Subject = house(HouseTalk) | trifle(Trifle) | quiet(Relative, Round)
+
+// A scene includes the minute `start`, and is over by the minute `end`.
+pub data Scene { start: Int, end: Int, subject: Subject }
+
+pub type Evening {
+  pub readonly number: Number,
+  pub readonly scenes: List<Scene>,
+  pub readonly grievances: List<Grievance>,
+}
+
+pub fn Evening.new(number: Number) -> Evening {
+  var rng = random.new(number)
+  grievances = Relative.all.map(relative => {
+    choices = Grievance.all.filter(grievance => grievance.holder == relative)
+    choices[rng.below(choices.size)]
+  })
+
+  Evening { number, scenes: draw_scenes(edit rng), grievances }
+}
+
+fn draw_scenes(edit rng: random.Rng) -> List<Scene> {
+  var relatives = copy Relative.all[..], lengths = copy talk_lengths
+  rng.shuffle(edit relatives)
+  rng.shuffle(edit lengths)
+
+  var scenes = List<Scene>()
+  add_scene(edit scenes, :house(:opening), opening_length)
+  for slot, talk in draw_talks(edit rng) {
+    add_scene(edit scenes, talk, lengths[slot])
+    add_scene(edit scenes, :quiet(relatives[slot % 3], slot / 3), family.quiet_length)
+  }
+
+  add_scene(edit scenes, :house(:vote), lights_out - vote_starts)
+  scenes
+}
+
+// The mustard, and then the three talks about the house shuffled among five other trifles.
+fn draw_talks(edit rng: random.Rng) -> List<Subject> {
+  var talks: List<Subject> = [:house(:offer), :house(:roof), :house(:stairs)]
+  for trifle in rng.sample(Trifle.all.filter(other => other != :mustard), 5) {
+    talks.push(:trifle(trifle))
+  }
+
+  rng.shuffle(edit talks)
+  talks.insert(0, :trifle(:mustard))
+  talks
+}
+
+fn add_scene(edit scenes: List<Scene>, subject: Subject, length: Int) {
+  start = scenes.last()?.end else 0
+  scenes.push(Scene { start, end: start + length, subject })
+}
+
+// There's no scene once the lights are out.
+pub fn Evening.scene_at(self, minute: Int) -> Scene? {
+  @scenes.first_where(scene => scene.start <= minute < scene.end)
+}
+
+pub fn Evening.grievance_of(self, relative: Relative) -> Grievance {
+  @grievances.first_where(grievance => grievance.holder == relative)
+    else panic("every relative is given a grievance")
+}
+
+// Whether this is one of the `length` minutes before a quiet moment of this relative's.
+fn Evening.is_just_before(self, relative: Relative, length: Int, minute: Int) -> Bool {
+  @scenes.any(scene => {
+    scene.subject is :quiet(who, _) and who == relative and 0 < scene.start - minute <= length
+  })
+}
+
+pub fn Evening.is_davy_out(self, minute: Int) -> Bool {
+  @is_just_before(:davy, family.walk_length, minute)
+}
+
+pub fn Evening.is_whistling(self, minute: Int) -> Bool {
+  @is_just_before(:ros, family.whistle_length, minute)
+}
