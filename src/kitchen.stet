@@ -1,18 +1,32 @@
 // The kitchen on Earth, which lives through the evening a minute at a time.
-import ./evening { Evening, Scene }
+import ./evening { Evening, Scene, Subject, Trifle }
 import ./lines { Line }
 import ./story/habits
+import ./story/replies
 import ./story/talk
+import ./words { Gist, Words }
 
-pub type Kitchen { pub readonly tonight: Evening }
+pub type Kitchen {
+  pub readonly tonight: Evening,
+  pub readonly happy_accidents: List<Trifle> = [],
+  answered: List<(Subject, Gist?)> = [],  // The family doesn't make the same reply twice.
+}
+
+// One minute in the kitchen, in order: its own talk, whatever came from Mars, and the reply to
+// that.
+pub data Beat { talk: List<Line>, arrival: Arrival? }
+
+// `heard_as` is as much of the words as could be made out.
+pub data Arrival { words: Words, heard_as: Text, reply: List<Line> }
 
 pub fn Kitchen.new(take tonight: Evening) -> Kitchen { Kitchen { tonight } }
 
-// Returns all that's said and done in this minute.
-pub fn Kitchen.live(self, minute: Size) -> List<Line> {
-  var heard = @habit_lines(minute)
-  if @tonight.scene_at(minute) is some(scene) { heard.append(@talk_lines(scene, minute)) }
-  heard
+// `arriving` is all that the kitchen ever learns of Mars.
+pub fn Kitchen.live(edit self, minute: Size, arriving: Words?) -> Beat {
+  var own_talk = @habit_lines(minute)
+  if @tonight.scene_at(minute) is some(scene) { own_talk.append(@talk_lines(scene, minute)) }
+  said = arriving else return Beat { talk: own_talk, arrival: none }
+  Beat { talk: own_talk, arrival: @hear(minute, said) }
 }
 
 fn Kitchen.habit_lines(self, minute: Size) -> List<Line> {
@@ -41,4 +55,49 @@ fn Kitchen.script(self, scene: Scene) -> List<Line> {
     :trifle(trifle) => talk.about_trifle(trifle)
     :quiet(relative, round) => [habits.confession(@tonight.grievance_of(relative), round)]
   }
+}
+
+fn Kitchen.hear(edit self, minute: Size, said: Words) -> Arrival {
+  if @tonight.is_whistling(minute) {
+    return Arrival { words: said, heard_as: drowned(said.text()), reply: [replies.on_whistle()] }
+  }
+
+  reply: List<Line> = match @tonight.scene_at(minute) {
+    some(scene) => @reply(scene.subject, said)
+    none => [replies.in_the_dark()]
+  }
+
+  Arrival { words: said, heard_as: said.text(), reply }
+}
+
+// Only the last word gets past the kettle.
+fn drowned(text: Str) -> Text { "...eeeeeeEEEEEE... {text.words().last() else ""}" }
+
+fn Kitchen.reply(edit self, subject: Subject, said: Words) -> List<Line> {
+  is_repeat = @answered.has((subject, said.gist()))
+  @answered.push_unique((subject, said.gist()))
+  match subject {
+    :house(_) => @reply_on_house(said.gist(), is_repeat)
+    :trifle(trifle) => @reply_on_trifle(trifle, said.gist(), is_repeat)
+    :quiet(relative, _) => [replies.in_quiet(relative, said.gist())]
+  }
+}
+
+fn Kitchen.reply_on_house(self, understood: Gist?, is_repeat: Bool) -> List<Line> {
+  if is_repeat { return [replies.on_repetition("house")] }
+  gist = understood else return [replies.on_something_unclear("house")]
+  [replies.on_house(gist)]
+}
+
+fn Kitchen.reply_on_trifle(
+  edit self,
+  trifle: Trifle,
+  understood: Gist?,
+  is_repeat: Bool,
+) -> List<Line> {
+  if is_repeat { return [replies.on_repetition(trifle.name)] }
+  gist = understood else return [replies.on_something_unclear(trifle.name)]
+  if gist != replies.happy_gist(trifle) { return [replies.on_trifle(trifle, gist)] }
+  @happy_accidents.push(trifle)
+  [replies.on_trifle(trifle, gist), replies.happy_turn(trifle)]
 }

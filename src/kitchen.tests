@@ -1,9 +1,10 @@
+import ./words { Saying }
+
 // An evening with no word from Mars, as each line with its minute.
 fn left_alone(number: evening.Number) -> List<(Int, Line)> {
-  kitchen = Kitchen(Evening(number))
-  var heard = List<(Int, Line)>()
+  var kitchen = Kitchen(Evening(number)), heard = List<(Int, Line)>()
   for minute in 0..=evening.lights_out {
-    for line in kitchen.live(minute) { heard.push((minute, line)) }
+    for line in kitchen.live(minute, none).talk { heard.push((minute, line)) }
   }
 
   heard
@@ -41,4 +42,56 @@ test "somebody brings up each subject in its first minute" (number: evening.Numb
   for scene in Evening(number).scenes {
     expect heard.any(((minute, line)) => minute == scene.start and line.speaker is not :room)
   }
+}
+
+fn Kitchen.answer(edit self, minute: Size, said: Words) -> Text {
+  arrival = @live(minute, said).arrival else panic("the words were lost")
+  arrival.reply.map(line => line.text()).join("\n")
+}
+
+test "the mustard is kept, because it was Dad's" (number: evening.Number) {
+  var kitchen = Kitchen(Evening(number))
+  expect kitchen.answer(40, :saying(:keep)).contains("mustard is lifted onto the mantelpiece")
+  expect kitchen.answer(41, :own("keep it!")) == "Pip: Kit's still going on about the mustard."
+  expect kitchen.answer(42, :own("Nice weather")).contains("that was about the mustard")
+  expect kitchen.happy_accidents == [Trifle.mustard]
+}
+
+test "the same words get a different reply on each trifle" {
+  gist = each(Gist.all)
+  expect Set.of(Trifle.all.map(trifle => replies.on_trifle(trifle, gist))).size == Trifle.all.size
+}
+
+test "words are taken as a reply to the last thing said" (number: evening.Number, saying: Saying) {
+  var kitchen = Kitchen(Evening(number)), last_said = ""
+  for minute in 0..evening.lights_out {
+    for line in kitchen.live(minute, none).talk {
+      if line.speaker is not :room { last_said = line.words }
+    }
+
+    if kitchen.tonight.is_whistling(minute) { continue }
+    var listener = copy kitchen
+    reply = listener.answer(minute, :saying(saying))
+    for trifle in Trifle.all {
+      was_the_subject = talk.about_trifle(trifle).any(line => line.words == last_said)
+      expect reply.contains(replies.on_trifle(trifle, saying.gist).words) == was_the_subject
+    }
+
+    if kitchen.tonight.is_davy_out(minute) { expect not reply.contains("Davy:") }
+  }
+}
+
+test "the kettle drowns all but the last word" {
+  var kitchen = Kitchen(Evening(1))
+  boils = minutes_of(left_alone(1), "kettle boils")[0]
+  for minute in boils..boils + 3 {
+    expect kitchen.live(minute, :saying(:keep)).arrival?.heard_as == "...eeeeeeEEEEEE... Dad's."
+  }
+
+  expect kitchen.live(boils + 3, :saying(:keep)).arrival?.heard_as == "Keep it, it was Dad's."
+}
+
+test "only the dog hears what lands after bedtime" {
+  var kitchen = Kitchen(Evening(1))
+  expect kitchen.answer(280, :saying(:sorry)).contains("Bishop hears you")
 }

@@ -1,0 +1,118 @@
+// What Kit can say, and the gist that the family gets from it.
+import unicode
+import ./family { Grievance }
+
+// All that survives of Kit's meaning when the words land on the wrong subject.
+pub type Gist = keep | let_go | sorry | thanks | yours | love
+
+// The first four are there from the start. The others are named for the keepsakes that give them.
+pub table Saying | gist: Gist | answers: Grievance? {
+  keep           | :keep      | none
+  sell           | :let_go    | none
+  sorry          | :sorry     | none
+  miss           | :love      | none
+  tin            | :sorry     | :goodbye
+  letter         | :sorry     | :funeral
+  stubs          | :thanks    | :hospital
+  stopwatch      | :yours     | :stopwatch
+  rubbing        | :yours     | :birthplace
+  drawing        | :love      | none
+  label          | :thanks    | :beans
+}
+
+// None of these names what it's about, so each can be taken for a remark about anything.
+pub table wording(saying: Saying) -> Str {
+  :keep      => "Keep it, it was Dad's."
+  :sell      => "Let it go. It's done its job."
+  :sorry     => "I'm sorry. That was my fault."
+  :miss      => "I miss it every day, you know."
+  :tin       => "I couldn't face it, so I crept out. I'm sorry."
+  :letter    => "I should have been there for that. I'm so sorry."
+  :stubs     => "You dealt with it all on your own, and I never said thank you."
+  :stopwatch => "It should have been yours. It's got your name inside."
+  :rubbing   => "It was yours before it was ours. What do you want to do?"
+  :drawing   => "It's the most beautiful thing I've ever seen."
+  :label     => "That was all your work, and I never said so. It's thriving."
+}
+
+pub type Words = saying(Saying) | own(Text)
+
+pub fn Words.text(self) -> Text {
+  match self {
+    :saying(saying) => wording(saying)
+    :own(text) => text
+  }
+}
+
+pub fn Words.gist(self) -> Gist? {
+  match self {
+    :saying(saying) => saying.gist
+    :own(text) => guess_gist(text)
+  }
+}
+
+// The text's words in lower case, with no punctuation, so that "Don't!" becomes "dont".
+pub fn plain_words(text: Str) -> List<Text> {
+  var plain = ""
+  for char in unicode.lower(text).chars {
+    if char is '\'' | '’' { continue }
+    plain.push_char(if unicode.is_letter(char) or char.is_digit() { char } else { ' ' })
+  }
+
+  plain.words().map(word => copy word)
+}
+
+table gist_of_word(word: Str) -> Gist? {
+  "keep" or "keeping" or "save" or "stays" => :keep
+  "sell" or "selling" or "rid" or "bin" or "throw" => :let_go
+  "sorry" or "apologise" or "apologize" or "forgive" => :sorry
+  "thanks" or "thank" or "grateful"        => :thanks
+  "yours"                                  => :yours
+  "love" or "miss" or "lovely" or "beautiful" or "wonderful" => :love
+  _                                        => none
+}
+
+// The family goes by the first telling word, and notices a "don't" earlier in the same clause.
+fn guess_gist(text: Str) -> Gist? {
+  for clause in text.split_in(clause_ends) {
+    spoken = plain_words(clause)
+    var is_negated = false
+    for at, word in spoken {
+      if word is "dont" | "not" | "never" | "cant" | "wont" | "mustnt" | "shouldnt" {
+        is_negated = true
+      }
+
+      is_letting_go = word == "go" and spoken[..at].has("let")
+      gist = (if is_letting_go { Gist.let_go } else { gist_of_word(word) }) else continue
+      return if is_negated { opposite(gist) } else { gist }
+    }
+  }
+
+  none
+}
+
+const clause_ends = ascii_set(".,;:!?")
+
+table opposite(gist: Gist) -> Gist? {
+  :keep   => :let_go
+  :let_go => :keep
+  _       => none
+}
+
+test guess_gist {
+  "Keep the house!"           => :keep
+  "Please DON’T sell it"      => :keep
+  "don't let it go"           => :keep
+  "we can't keep it"          => :let_go
+  "I'm not sure, but sell"    => :let_go
+  "let the old place go"      => :let_go
+  "Sorry, Mum. I love you."   => :sorry
+  "I'm not sorry"             => none
+  "the housekeeper has to go" => none
+  ""                          => none
+}
+
+test "each grievance has one answer" {
+  grievance = each(Grievance.all)
+  expect Saying.all.count(saying => saying.answers == grievance) == 1
+}
