@@ -22,3 +22,6 @@ pub table Grievance | holder: Relative {
   birthplace        | :ros
   beans             | :ros
 }
+
+// Davy and Ros cancel out, so the house goes the way that Kit does.
+pub type Vote = keep | sell

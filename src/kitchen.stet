@@ -1,13 +1,17 @@
 // The kitchen on Earth, which lives through the evening a minute at a time.
 import ./evening { Evening, Scene, Subject, Trifle }
+import ./family { Relative, Vote }
 import ./lines { Line }
 import ./story/habits
+import ./story/peace
 import ./story/replies
 import ./story/talk
 import ./words { Gist, Words }
 
 pub type Kitchen {
   pub readonly tonight: Evening,
+  pub readonly mended: List<Relative> = [],
+  pub readonly vote: Vote? = none,  // The last thing that they took Kit to want for the house.
   pub readonly happy_accidents: List<Trifle> = [],
   answered: List<(Subject, Gist?)> = [],  // The family doesn't make the same reply twice.
 }
@@ -21,10 +25,13 @@ pub data Arrival { words: Words, heard_as: Text, reply: List<Line> }
 
 pub fn Kitchen.new(take tonight: Evening) -> Kitchen { Kitchen { tonight } }
 
+pub fn Kitchen.is_at_peace(self) -> Bool { Relative.all.all(relative => @mended.has(relative)) }
+
 // `arriving` is all that the kitchen ever learns of Mars.
 pub fn Kitchen.live(edit self, minute: Size, arriving: Words?) -> Beat {
   var own_talk = @habit_lines(minute)
   if @tonight.scene_at(minute) is some(scene) { own_talk.append(@talk_lines(scene, minute)) }
+  if minute == evening.lights_out { own_talk.append(peace.verdict(@is_at_peace(), @vote)) }
   said = arriving else return Beat { talk: own_talk, arrival: none }
   Beat { talk: own_talk, arrival: @hear(minute, said) }
 }
@@ -53,6 +60,7 @@ fn Kitchen.script(self, scene: Scene) -> List<Line> {
   match scene.subject {
     :house(topic) => talk.about_house(topic, @tonight)
     :trifle(trifle) => talk.about_trifle(trifle)
+    :quiet(relative, round) if @mended.has(relative) => [peace.contentment(relative, round)]
     :quiet(relative, round) => [habits.confession(@tonight.grievance_of(relative), round)]
   }
 }
@@ -79,14 +87,40 @@ fn Kitchen.reply(edit self, subject: Subject, said: Words) -> List<Line> {
   match subject {
     :house(_) => @reply_on_house(said.gist(), is_repeat)
     :trifle(trifle) => @reply_on_trifle(trifle, said.gist(), is_repeat)
-    :quiet(relative, _) => [replies.in_quiet(relative, said.gist())]
+    :quiet(relative, _) => @reply_in_quiet(relative, said)
   }
 }
 
-fn Kitchen.reply_on_house(self, understood: Gist?, is_repeat: Bool) -> List<Line> {
-  if is_repeat { return [replies.on_repetition("house")] }
-  gist = understood else return [replies.on_something_unclear("house")]
-  [replies.on_house(gist)]
+fn Kitchen.reply_in_quiet(edit self, relative: Relative, said: Words) -> List<Line> {
+  if @mended.has(relative) { return [peace.reassurance(relative)] }
+  grievance = @tonight.grievance_of(relative)
+  if said is :saying(saying) and saying.answers == grievance {
+    @mended.push(relative)
+    return peace.mending(grievance)
+  }
+
+  [replies.in_quiet(relative, said.gist())]
+}
+
+fn Kitchen.reply_on_house(edit self, understood: Gist?, is_repeat: Bool) -> List<Line> {
+  var reply: List<Line> = match understood {
+    _ if is_repeat => [replies.on_repetition("house")]
+    some(gist) => [replies.on_house(gist)]
+    none => [replies.on_something_unclear("house")]
+  }
+
+  if as_vote(understood) is some(vote) and @vote != vote {
+    @vote = vote
+    reply.push(peace.tally(vote))
+  }
+
+  reply
+}
+
+table as_vote(gist: Gist?) -> Vote? {
+  some(:keep)   => :keep
+  some(:let_go) => :sell
+  _             => none
 }
 
 fn Kitchen.reply_on_trifle(

@@ -95,3 +95,50 @@ test "only the dog hears what lands after bedtime" {
   var kitchen = Kitchen(Evening(1))
   expect kitchen.answer(280, :saying(:sorry)).contains("Bishop hears you")
 }
+
+fn answer_for(tonight: Evening, relative: Relative) -> Words {
+  grievance = tonight.grievance_of(relative)
+  :saying(Saying.all.first_where(saying => saying.answers == grievance) else panic("no answer"))
+}
+
+test "the right words mend a quarrel in the ten quiet minutes, and at no other time" {
+  (relative, sign) = each(
+    (Relative.mum, "to shell the peas"),
+    (Relative.davy, "dry Bishop's paws"),
+    (Relative.ros, "cup of tea"),
+  )
+
+  starts = minutes_of(left_alone(3), sign)
+  for minute in 0..320 {
+    var kitchen = Kitchen(Evening(3))
+    _ = kitchen.live(minute, answer_for(kitchen.tonight, relative))
+    is_quiet = starts.any(start => start <= minute < start + 10)
+    expect kitchen.mended == if is_quiet { List.filled(1, relative) } else { [] }
+  }
+}
+
+test "a plain sorry isn't enough, and nor is the answer to another evening's grievance" {
+  var kitchen = Kitchen(Evening(1))
+  peas = minutes_of(left_alone(1), "to shell the peas")[0]
+  right = answer_for(kitchen.tonight, :mum)
+  for saying in Saying.all.filter(other => right != :saying(other)) {
+    _ = kitchen.live(peas, :saying(saying))
+  }
+
+  expect kitchen.mended.is_empty()
+  expect kitchen.answer(peas + 1, right).starts_with("(The peas stop.)")
+  expect kitchen.answer(peas + 2, right).contains("I've got it safe")
+  expect kitchen.mended == [Relative.mum]
+}
+
+test "only what lands on the house is a vote, and the last one counts" {
+  var kitchen = Kitchen(Evening(1))
+  _ = kitchen.live(40, :saying(:keep))
+  expect kitchen.vote is none
+  expect kitchen.answer(270, :saying(:keep)).contains("KIT: KEEP")
+  expect kitchen.answer(271, :saying(:sell)).contains("KIT: SELL")
+  expect kitchen.answer(272, :own("don't sell")).contains("KIT: KEEP")
+  _ = kitchen.live(279, :saying(:miss))
+  expect kitchen.live(280, :saying(:sell)).talk[0].words.starts_with("Kit says keep")
+  expect kitchen.vote == :keep
+}
