@@ -23,12 +23,16 @@ pub data Beat { talk: List<Line>, arrival: Arrival? }
 // `heard_as` is as much of the words as could be made out.
 pub data Arrival { words: Words, heard_as: Text, reply: List<Line> }
 
+pub fn Beat.words(self) -> Words? { @arrival?.words }
+
 pub fn Kitchen.new(take tonight: Evening) -> Kitchen { Kitchen { tonight } }
 
 pub fn Kitchen.is_at_peace(self) -> Bool { Relative.all.all(relative => @mended.has(relative)) }
 
 // `arriving` is all that the kitchen ever learns of Mars.
 pub fn Kitchen.live(edit self, minute: Size, arriving: Words?) -> Beat {
+  claim result.words() == arriving
+
   var own_talk = @habit_lines(minute)
   if @tonight.scene_at(minute) is some(scene) { own_talk.append(@talk_lines(scene, minute)) }
   if minute == evening.lights_out { own_talk.append(peace.verdict(@is_at_peace(), @vote)) }

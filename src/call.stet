@@ -1,0 +1,96 @@
+// The call between the two planets. It's the only way in to the kitchen or out of it, and the only
+// clock, so this module is where the delay is kept.
+//
+// The claims spell out the spec's twenty minutes, so that they check `delay` too.
+import ./evening { Evening }
+import ./kitchen { Beat, Kitchen }
+import ./minutes { delay }
+import ./words { Words }
+
+// Both lists have an item for each minute since five o'clock.
+pub type Call {
+  pub readonly said: List<Words?>,  // What left Mars in that minute.
+  beats: List<Beat>,                // What happened in the kitchen.
+  kitchen: Kitchen,
+}
+  // The two households have always lived the same number of minutes.
+  claim @beats.size == @said.size
+
+  // In each minute, the kitchen got exactly what was said twenty minutes before, if anything.
+  claim every minute, beat in @beats { beat.words() == landing(@said, minute) }
+
+  // What's been said, on either planet, is never changed or taken back.
+  claim every method {
+    @said.size >= (old @said).size and @said[..(old @said).size] == old @said
+  }
+  claim every method {
+    @beats.size >= (old @beats).size and @beats[..(old @beats).size] == old @beats
+  }
+
+spec fn landing(said: [Words?], minute: Int) -> Words? {
+  if 20 <= minute < said.size + 20 { said[minute - 20] } else { none }
+}
+
+// The call begins, on Mars, as the kitchen's first words arrive.
+pub fn Call.new(take tonight: Evening) -> Call {
+  var call = Call { said: [], beats: [], kitchen: Kitchen(tonight) }
+  for _ in 0..delay { call.pass_minute(none) }
+  call
+}
+
+pub fn Call.now(self) -> Size { @said.size }
+
+// Kit spends a minute, and may say something as it begins.
+pub fn Call.pass_minute(edit self, spoken: Words?) {
+  claim @said == old @said + [spoken]
+
+  minute = @now()
+  arriving: Words? = if minute >= delay { @said[minute - delay] } else { none }
+  @beats.push(@kitchen.live(minute, arriving))
+  @said.push(spoken)
+}
+
+// What happened in this minute in the kitchen, or none if the news hasn't reached Mars.
+pub fn Call.heard(self, minute: Size) -> Beat? {
+  claim result == if minute + 20 <= @said.size { some(@beats[minute]) } else { none }
+
+  if minute + delay <= @now() { @beats[minute] } else { none }
+}
+
+// The whole evening, once there's nothing left to hide.
+pub data Record { said: List<Words?>, beats: List<Beat>, kitchen: Kitchen }
+
+// Words that are on their way still land after the call is over.
+pub fn Call.hang_up(take self) -> Record {
+  claim result.said == old @said
+  claim result.beats.size == result.said.size + 20
+  claim every minute, spoken in result.said { result.beats[minute + 20].words() == spoken }
+
+  said = copy @said
+  var rest = self
+  for waited in 0..delay {
+    invariant rest.said.size == said.size + waited and rest.said[..said.size] == said
+
+    rest.pass_minute(none)
+  }
+
+  Record { said, beats: rest.beats, kitchen: rest.kitchen }
+}
+
+// Nobody reacts to words that haven't reached them. If two calls differ only in words that are
+// still on their way, or are being said now, their kitchens do just the same in the next minute.
+pub fn words_in_flight_change_nothing(
+  take one: Call,
+  take other: Call,
+  one_says: Words?,
+  other_says: Words?,
+) -> ProofOnly<Bool> {
+  proved require identical(one.kitchen, other.kitchen) and one.said.size == other.said.size
+  proved require every minute in 0..one.said.size - 19 { one.said[minute] == other.said[minute] }
+  claim result
+
+  var first = one, second = other
+  first.pass_minute(one_says)
+  second.pass_minute(other_says)
+  proof_only(identical(first.kitchen, second.kitchen) and first.beats.last() == second.beats.last())
+}
