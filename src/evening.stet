@@ -2,6 +2,7 @@
 //
 // After the opening come three rounds. In each, every relative has a quiet moment, with a stretch
 // of talk before it. Then the family votes, and goes to bed.
+import arrays
 import random
 import ./family { Grievance, Relative }
 
@@ -30,12 +31,12 @@ pub data Scene { start: Int, end: Int, subject: Subject }
 pub type Evening {
   pub readonly number: Number,
   pub readonly scenes: List<Scene>,
-  pub readonly grievances: List<Grievance>,
+  pub readonly grievances: [Grievance; 3],  // One for each relative, in order.
 }
 
 pub fn Evening.new(number: Number) -> Evening {
   var rng = random.new(number)
-  grievances = Relative.all.map(relative => {
+  grievances = arrays.map(Relative.all, relative => {
     choices = Grievance.all.filter(grievance => grievance.holder == relative)
     choices[rng.below(choices.size)]
   })
@@ -81,10 +82,7 @@ pub fn Evening.scene_at(self, minute: Int) -> Scene? {
   @scenes.first_where(scene => scene.start <= minute < scene.end)
 }
 
-pub fn Evening.grievance_of(self, relative: Relative) -> Grievance {
-  @grievances.first_where(grievance => grievance.holder == relative)
-    else panic("every relative is given a grievance")
-}
+pub fn Evening.grievance_of(self, relative: Relative) -> Grievance { @grievances[Int(relative)] }
 
 // Whether this is one of the `length` minutes before a quiet moment of this relative's.
 fn Evening.is_just_before(self, relative: Relative, length: Int, minute: Int) -> Bool {

@@ -32,12 +32,37 @@ pub fn Kitchen.is_at_peace(self) -> Bool { Relative.all.all(relative => @mended.
 // `arriving` is all that the kitchen ever learns of Mars.
 pub fn Kitchen.live(edit self, minute: Size, arriving: Words?) -> Beat {
   claim result.words() == arriving
+  claim @tonight == old @tonight
+
+  // The right words at the right moment mend a quarrel, nothing else does, and it stays mended.
+  claim every relative: Relative {
+    @mended.has(relative)
+      == ((old @mended).has(relative) or is_well_aimed(@tonight, relative, minute, arriving))
+  }
+
+  // The house is never kept or sold on the strength of a remark about something else.
+  claim if @vote != old @vote {
+    @tonight.scene_at(minute) is some(scene)
+      and scene.subject is :house(_)
+      and arriving is some(said)
+      and said.gist() == if @vote == :keep { :keep } else { :let_go }
+  }
 
   var own_talk = @habit_lines(minute)
   if @tonight.scene_at(minute) is some(scene) { own_talk.append(@talk_lines(scene, minute)) }
   if minute == evening.lights_out { own_talk.append(peace.verdict(@is_at_peace(), @vote)) }
   said = arriving else return Beat { talk: own_talk, arrival: none }
   Beat { talk: own_talk, arrival: @hear(minute, said) }
+}
+
+spec fn is_well_aimed(tonight: Evening, relative: Relative, minute: Int, arriving: Words?) -> Bool {
+  arriving is some(:saying(saying))
+    and saying.answers is some(grievance)
+    and tonight.grievances[Int(relative)] == grievance
+    and tonight.scene_at(minute) is some(scene)
+    and scene.subject is :quiet(who, _)
+    and who == relative
+    and not tonight.is_whistling(minute)
 }
 
 fn Kitchen.habit_lines(self, minute: Size) -> List<Line> {
