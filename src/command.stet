@@ -1,0 +1,70 @@
+// Reads what the player types.
+import printf
+import unicode
+import ./minutes
+
+pub type Command =
+  | list_sayings
+  | say(Text)
+  | recall
+  | listen
+  | wait(Size)
+  | wait_until(Int)
+  | sleep
+  | help
+  | quit
+  | unclear(advice: Text)
+
+const default_wait = 10
+
+pub fn parse(line: Str) -> Command {
+  typed = printf.replace_control_chars(line.replace("\t", " "))
+  text = unicode.trim(typed)
+  if text.starts_with("\"") { return :say(text) }
+  (verb, after) = text.cut(' ')
+  rest = unicode.trim(after else "")
+  match verb.lower_ascii()[..] {
+    "say" | "send" | "talk" => if rest.is_empty() { :list_sayings } else { :say(rest) }
+    "recall" | "unsay" | "unsend" | "undo" | "cancel" => :recall
+    "listen" => :listen
+    "wait" | "z" => parse_wait(rest.lower_ascii().words().list())
+    "sleep" => :sleep
+    "help" | "?" => :help
+    "quit" | "q" => :quit
+    else => :unclear("That isn't something you can do here. HELP lists what is.")
+  }
+}
+
+fn parse_wait(words: [Str]) -> Command {
+  match words {
+    [] => :wait(default_wait)
+    ["for", ..] => parse_wait(words[1..])
+    [time] | ["until" | "till", time] if minutes.from_clock(time) is some(at) => :wait_until(at)
+    [count] | [count, "minute" | "minutes" | "min" | "mins"] if length(count) is some(n) => :wait(n)
+    else => :unclear("Wait how long? Try WAIT 5, or WAIT UNTIL 18:30.")
+  }
+}
+
+fn length(digits: Str) -> Size? {
+  count = try digits.to_int()
+  if count > 0 { Size.of(count) } else { none }
+}
+
+test parse {
+  "say"                   => :list_sayings
+  "  SAY   Keep it, Mum " => :say("Keep it, Mum")
+  "\"hello\""             => :say("\"hello\"")
+  "wait"                  => :wait(10)
+  "wait for 7 minutes"    => :wait(7)
+  "Wait until 6:30"       => :wait_until(90)
+  "wait 18:30"            => :wait_until(90)
+  "undo"                  => :recall
+}
+
+test "a wait that makes no sense is refused" {
+  expect parse("wait {each("0", "-3", "soon", "until", "99999999999999999999")}") is :unclear(_)
+}
+
+test "what's said can't steer the terminal" {
+  expect parse("say a\u{1b}[2Jb") is :say(text) and not text.has('\u{1b}')
+}

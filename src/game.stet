@@ -1,0 +1,118 @@
+// One evening from Kit's side: each command, what it costs in minutes, and what's heard meanwhile.
+import ./call { Call }
+import ./command { Command }
+import ./evening { Evening }
+import ./minutes { delay, on_clock }
+import ./page { Page }
+import ./story/telling
+import ./transcript
+import ./words { Saying, Words, plain_words, wording }
+
+// The call ends when Mars hears the light go off.
+const call_ends = evening.lights_out + delay
+
+const million_km_per_minute = 18
+
+pub type Game { call: Call, has_quit: Bool = false }
+
+pub fn Game.start(number: evening.Number) -> (Game, Page) {
+  game = Game { call: Call(Evening(number)) }
+  var page = Page {}
+  telling.add_introduction(edit page, number)
+  game.add_sayings(edit page)
+  page.tell("Your earpiece clicks.")
+  game.add_news(edit page)
+  game.add_prompt(edit page)
+  (game, page)
+}
+
+pub fn Game.is_over(self) -> Bool { @has_quit or @call.now() >= call_ends }
+
+pub fn Game.play(edit self, command: Command) -> Page {
+  require not @is_over()
+
+  var page = Page {}
+  match command {
+    :list_sayings => @add_sayings(edit page)
+    :say(typed) => @say(typed, edit page)
+    :recall => page.tell(@why_no_recall())
+    :listen => while page.paragraphs.is_empty() and not @is_over() { @spend(1, edit page) }
+    :wait(length) => @spend(length, edit page)
+    :wait_until(minute) if minute > @call.now() => @spend(minute - @call.now(), edit page)
+    :wait_until(_) => page.tell("It's {on_clock(@call.now())} already.")
+    :sleep => @spend(call_ends, edit page)
+    :help => telling.add_help(edit page)
+    :quit => {
+      @has_quit = true
+      page.tell("You take out the earpiece. In the kitchen, the evening goes on without you.")
+    }
+    :unclear(advice) => page.tell(advice)
+  }
+
+  if not @is_over() { @add_prompt(edit page) }
+  page
+}
+
+// Lets the minutes go by on both planets, or as many as the call has left.
+fn Game.spend(edit self, length: Int, edit page: Page) {
+  for _ in 0..min(length, call_ends - @call.now()) {
+    @call.pass_minute(none)
+    @add_news(edit page)
+  }
+}
+
+// Adds whatever is reaching Mars in this minute.
+fn Game.add_news(self, edit page: Page) {
+  minute = @call.now() - delay
+  beat = @call.heard(minute) else panic("the kitchen is heard after the delay")
+  transcript.add_beat(edit page, minute, beat)
+}
+
+fn Game.add_prompt(self, edit page: Page) {
+  now = @call.now()
+  page.gap()
+  page.add(
+    "",
+    "[It's {on_clock(now)}. You're hearing {on_clock(now - delay)}. "
+      + "Words sent now land at {on_clock(now + delay)}.]",
+  )
+}
+
+fn Game.sayings(self) -> List<Saying> { [:keep, :sell, :sorry, :miss] }
+
+fn Game.add_sayings(self, edit page: Page) {
+  page.gap()
+  page.add("", "You can say anything you like. These are on the tip of your tongue:")
+  for saying in @sayings() {
+    page.add("  say {saying.name.pad_end(12)}", "\"{wording(saying)}\"")
+  }
+}
+
+fn Game.say(edit self, typed: Str, edit page: Page) {
+  if plain_words(typed).is_empty() or typed.to_int() is not none { return @add_sayings(edit page) }
+  spoken = @understand(typed)
+  page.tell("You say, \"{spoken.text()}\" It will land at {on_clock(@call.now() + delay)}.")
+  @call.pass_minute(spoken)
+  @add_news(edit page)
+}
+
+// A saying can be named or typed out. Anything else is sent as it stands.
+fn Game.understand(self, typed: Str) -> Words {
+  plain = plain_words(typed)
+  for saying in @sayings() {
+    if plain == plain_words(saying.name) or plain == plain_words(wording(saying)) {
+      return :saying(saying)
+    }
+  }
+
+  :own(typed.trim_chars("\"").trim())
+}
+
+fn Game.why_no_recall(self) -> Text {
+  sent = @call.said.find_last_where(spoken => spoken is not none)
+    else return "You haven't said anything yet. It's the only way to have nothing to take back."
+
+  age = @call.now() - sent
+  if age > delay { return "They've heard it. It's part of the family now." }
+  "It's {age * million_km_per_minute} million kilometres away, and nothing can catch it up."
+}

@@ -1,0 +1,36 @@
+// The game's own words to the player.
+import /src/page { Page }
+
+pub fn add_introduction(edit page: Page, evening_number: Int) {
+  page.tell("WHEN THIS REACHES YOU (evening {evening_number})")
+  page.tell(
+    "You are Kit, six years gone from Earth, and you grow beans on Mars. Dad died in the spring. "
+      + "Today Mum, your brother Davy, his daughter Pip and Aunt Ros are sitting down in the "
+      + "kitchen to decide about the house, and you have been propped against the bread bin."
+  )
+
+  page.tell(
+    "Words take twenty minutes each way. What you hear is already over, and what you say will "
+      + "land in a conversation that hasn't happened yet. You would like, by the end of the "
+      + "evening, for all three of them to have stopped being hurt. (HELP lists what you can do.)"
+  )
+}
+
+pub fn add_help(edit page: Page) {
+  for (usage, meaning) in [
+    ("say", "List the things that you have to say."),
+    ("say keep", "Send one of them. It takes a minute, and can't be recalled."),
+    ("say ANYTHING", "Send words of your own."),
+    ("listen", "Wait for the next thing from the kitchen."),
+    ("wait", "Wait ten minutes. Or: WAIT 3, WAIT UNTIL 18:30."),
+    ("sleep", "Let the rest of the evening go by, and see how it ends."),
+    ("quit", "Leave now."),
+  ] {
+    page.add("  {usage.pad_end(16)}", meaning)
+  }
+
+  page.tell(
+    "The kitchen's lines show the time when they were spoken. To land words at 18:50, say them "
+      + "at 18:30, while you're still hearing 18:10."
+  )
+}
