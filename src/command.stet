@@ -1,9 +1,14 @@
 // Reads what the player types.
 import printf
 import unicode
+import ./habitat { Chore, Room }
 import ./minutes
+import ./words { plain_words }
 
 pub type Command =
+  | look
+  | examine(name: Text)
+  | chore(Chore)
   | list_sayings
   | say(Text)
   | recall
@@ -23,7 +28,17 @@ pub fn parse(line: Str) -> Command {
   if text.starts_with("\"") { return :say(text) }
   (verb, after) = text.cut(' ')
   rest = unicode.trim(after else "")
+  noun = plain_words(rest).last() else ""
   match verb.lower_ascii()[..] {
+    "look" | "l" | "examine" | "x" | "read" => if noun is "" | "around" {
+      :look
+    } else {
+      :examine(noun)
+    }
+    "go" | "walk" | "enter" | "climb" => parse_go(noun)
+    "unpack" | "open" => :chore(:unpack)
+    "tend" | "water" => :chore(:tend)
+    "inventory" | "i" => :list_sayings
     "say" | "send" | "talk" => if rest.is_empty() { :list_sayings } else { :say(rest) }
     "recall" | "unsay" | "unsend" | "undo" | "cancel" => :recall
     "listen" => :listen
@@ -31,14 +46,21 @@ pub fn parse(line: Str) -> Command {
     "sleep" => :sleep
     "help" | "?" => :help
     "quit" | "q" => :quit
+    name if Room.from_name(name) is some(room) => :chore(:go(room))
     else => :unclear("That isn't something you can do here. HELP lists what is.")
   }
 }
 
-fn parse_wait(words: [Str]) -> Command {
-  match words {
+fn parse_go(name: Str) -> Command {
+  room =
+    Room.from_name(name) else return :unclear("Go where? The greenhouse, bunk, store or cupola?")
+  :chore(:go(room))
+}
+
+fn parse_wait(terms: [Str]) -> Command {
+  match terms {
     [] => :wait(default_wait)
-    ["for", ..] => parse_wait(words[1..])
+    ["for", ..] => parse_wait(terms[1..])
     [time] | ["until" | "till", time] if minutes.from_clock(time) is some(at) => :wait_until(at)
     [count] | [count, "minute" | "minutes" | "min" | "mins"] if length(count) is some(n) => :wait(n)
     else => :unclear("Wait how long? Try WAIT 5, or WAIT UNTIL 18:30.")
@@ -51,14 +73,19 @@ fn length(digits: Str) -> Size? {
 }
 
 test parse {
-  "say"                   => :list_sayings
-  "  SAY   Keep it, Mum " => :say("Keep it, Mum")
-  "\"hello\""             => :say("\"hello\"")
-  "wait"                  => :wait(10)
-  "wait for 7 minutes"    => :wait(7)
-  "Wait until 6:30"       => :wait_until(90)
-  "wait 18:30"            => :wait_until(90)
-  "undo"                  => :recall
+  "say"                      => :list_sayings
+  "  SAY   Keep it, Mum "    => :say("Keep it, Mum")
+  "\"hello\""                => :say("\"hello\"")
+  "wait"                     => :wait(10)
+  "wait for 7 minutes"       => :wait(7)
+  "Wait until 6:30"          => :wait_until(90)
+  "wait 18:30"               => :wait_until(90)
+  "go to the Bunk"           => :chore(:go(:bunk))
+  "cupola"                   => :chore(:go(:cupola))
+  "water the beans"          => :chore(:tend)
+  "look"                     => :look
+  "look at the sandwich tin" => :examine("tin")
+  "undo"                     => :recall
 }
 
 test "a wait that makes no sense is refused" {

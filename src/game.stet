@@ -2,6 +2,7 @@
 import ./call { Call }
 import ./command { Command }
 import ./evening { Evening }
+import ./habitat { Chore, Habitat, Keepsake }
 import ./minutes { delay, on_clock }
 import ./page { Page }
 import ./story/telling
@@ -11,14 +12,19 @@ import ./words { Saying, Words, plain_words, wording }
 // The call ends when Mars hears the light go off.
 const call_ends = evening.lights_out + delay
 
+// One try for each quiet moment. With no limit, repeating a saying all evening would beat aiming
+// it.
+const tries_per_saying = 3
+
 const million_km_per_minute = 18
 
-pub type Game { call: Call, has_quit: Bool = false }
+pub type Game { call: Call, home: Habitat, has_quit: Bool = false }
 
 pub fn Game.start(number: evening.Number) -> (Game, Page) {
-  game = Game { call: Call(Evening(number)) }
+  game = Game { call: Call(Evening(number)), home: Habitat() }
   var page = Page {}
   telling.add_introduction(edit page, number)
+  game.home.look(edit page)
   game.add_sayings(edit page)
   page.tell("Your earpiece clicks.")
   game.add_news(edit page)
@@ -33,6 +39,9 @@ pub fn Game.play(edit self, command: Command) -> Page {
 
   var page = Page {}
   match command {
+    :look => @home.look(edit page)
+    :examine(name) => page.tell(@home.examine(name))
+    :chore(chore) => @work(chore, edit page)
     :list_sayings => @add_sayings(edit page)
     :say(typed) => @say(typed, edit page)
     :recall => page.tell(@why_no_recall())
@@ -51,6 +60,12 @@ pub fn Game.play(edit self, command: Command) -> Page {
 
   if not @is_over() { @add_prompt(edit page) }
   page
+}
+
+fn Game.work(edit self, chore: Chore, edit page: Page) {
+  if @home.refusal(chore) is some(reason) { return page.tell(reason) }
+  @spend(habitat.minutes_for(chore), edit page)
+  @home.work(chore, edit page)
 }
 
 // Lets the minutes go by on both planets, or as many as the call has left.
@@ -78,35 +93,51 @@ fn Game.add_prompt(self, edit page: Page) {
   )
 }
 
-fn Game.sayings(self) -> List<Saying> { [:keep, :sell, :sorry, :miss] }
-
 fn Game.add_sayings(self, edit page: Page) {
   page.gap()
   page.add("", "You can say anything you like. These are on the tip of your tongue:")
-  for saying in @sayings() {
-    page.add("  say {saying.name.pad_end(12)}", "\"{wording(saying)}\"")
+  for saying in @home.sayings() {
+    limit = if @tries_left(saying) is some(left) { " ({left} left)" } else { "" }
+    page.add("  say {saying.name.pad_end(12)}", "\"{wording(saying)}\"{limit}")
   }
 }
 
 fn Game.say(edit self, typed: Str, edit page: Page) {
   if plain_words(typed).is_empty() or typed.to_int() is not none { return @add_sayings(edit page) }
-  spoken = @understand(typed)
+  spoken = understand(typed)
+  if spoken is :saying(saying) and @refusal(saying) is some(reason) { return page.tell(reason) }
   page.tell("You say, \"{spoken.text()}\" It will land at {on_clock(@call.now() + delay)}.")
   @call.pass_minute(spoken)
   @add_news(edit page)
 }
 
-// A saying can be named or typed out. Anything else is sent as it stands.
-fn Game.understand(self, typed: Str) -> Words {
-  plain = plain_words(typed)
-  for saying in @sayings() {
-    if plain == plain_words(saying.name) or plain == plain_words(wording(saying)) {
-      return :saying(saying)
-    }
+fn Game.refusal(self, saying: Saying) -> Text? {
+  if not @home.sayings().has(saying) { return "You haven't found the words for that yet." }
+  if @tries_left(saying) == 0 { return "You've said that as many times as you can mean it." }
+  none
+}
+
+// There's no limit on a saying that can't mend anything.
+fn Game.tries_left(self, saying: Saying) -> Int? {
+  if saying.answers is none { return none }
+  tries_per_saying - @call.said.count(spoken => spoken == :saying(saying))
+}
+
+// A saying can be named, or called by its keepsake, or typed out. Anything else goes as it stands.
+fn understand(typed: Str) -> Words {
+  key = key_words(typed)
+  for saying in Saying.all {
+    if key == key_words(saying.name) or key == key_words(wording(saying)) { return :saying(saying) }
+  }
+
+  for keepsake in Keepsake.all {
+    if key == key_words(keepsake.title) { return :saying(keepsake.gives) }
   }
 
   :own(typed.trim_chars("\"").trim())
 }
+
+fn key_words(text: Str) -> List<Text> { plain_words(text).filter(word => word != "the") }
 
 fn Game.why_no_recall(self) -> Text {
   sent = @call.said.find_last_where(spoken => spoken is not none)

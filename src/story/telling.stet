@@ -1,4 +1,5 @@
 // The game's own words to the player.
+import /src/habitat { minutes_for }
 import /src/page { Page }
 
 pub fn add_introduction(edit page: Page, evening_number: Int) {
@@ -17,7 +18,14 @@ pub fn add_introduction(edit page: Page, evening_number: Int) {
 }
 
 pub fn add_help(edit page: Page) {
-  for (usage, meaning) in [
+  commands: List<(Text, Text)> = [
+    ("look", "Look around. Or at something: LOOK AT BEANS."),
+    ("go bunk", "Go to the greenhouse, bunk, store or cupola ({minutes_for(:go(:bunk))} minutes)."),
+    (
+      "unpack",
+      "Take out a keepsake, and have something new to say ({minutes_for(:unpack)} minutes).",
+    ),
+    ("tend", "Tend the beans ({minutes_for(:tend)} minutes)."),
     ("say", "List the things that you have to say."),
     ("say keep", "Send one of them. It takes a minute, and can't be recalled."),
     ("say ANYTHING", "Send words of your own."),
@@ -25,9 +33,9 @@ pub fn add_help(edit page: Page) {
     ("wait", "Wait ten minutes. Or: WAIT 3, WAIT UNTIL 18:30."),
     ("sleep", "Let the rest of the evening go by, and see how it ends."),
     ("quit", "Leave now."),
-  ] {
-    page.add("  {usage.pad_end(16)}", meaning)
-  }
+  ]
+
+  for (usage, meaning) in commands { page.add("  {usage.pad_end(16)}", meaning) }
 
   page.tell(
     "The kitchen's lines show the time when they were spoken. To land words at 18:50, say them "

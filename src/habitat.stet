@@ -1,0 +1,124 @@
+// Kit's rooms on Mars, and what has been found in them.
+import ./family { Relative }
+import ./page { Page }
+import ./story/rooms
+import ./words { Saying }
+
+// Every room opens off one tunnel. Where there's a parcel, it holds Dad's card on one relative.
+pub table Room | card: Relative? {
+  greenhouse   | none
+  bunk         | :mum
+  store        | :davy
+  cupola       | :ros
+}
+
+// A parcel's keepsakes come out in this order. The label is under the beans.
+pub table Keepsake | room: Room  | gives: Saying | title: Str {
+  tin              | :bunk       | :tin          | "sandwich tin"
+  letter           | :bunk       | :letter       | "unsent letter"
+  stubs            | :store      | :stubs        | "parking stubs"
+  stopwatch        | :store      | :stopwatch    | "stopwatch"
+  rubbing          | :cupola     | :rubbing      | "crayon rubbing"
+  drawing          | :cupola     | :drawing      | "Pip's drawing"
+  label            | :greenhouse | :label        | "seed label"
+}
+
+pub type Chore = go(Room) | unpack | tend
+
+const tendings_to_find_label = 3
+
+pub type Habitat {
+  pub readonly room: Room = :greenhouse,
+  pub readonly found: List<Keepsake> = [],
+  pub readonly tendings: Size = 0,
+}
+
+pub fn Habitat.new() -> Habitat { Habitat {} }
+
+pub fn Habitat.sayings(self) -> List<Saying> {
+  from_the_start: List<Saying> = [:keep, :sell, :sorry, :miss]
+  from_the_start + @found.map(keepsake => keepsake.gives)
+}
+
+// The relatives whose habits Kit has read about.
+pub fn Habitat.cards(self) -> List<Relative> {
+  Room.all.filter(room => @has_opened(room)).filter_map(room => room.card)
+}
+
+fn Habitat.has_opened(self, room: Room) -> Bool { @found.any(keepsake => keepsake.room == room) }
+
+fn Habitat.next_to_unpack(self) -> Keepsake? {
+  if @room is :greenhouse { return none }
+  Keepsake.all.first_where(keepsake => keepsake.room == @room and not @found.has(keepsake))
+}
+
+pub table minutes_for(chore: Chore) -> Size {
+  :go(_)  => 3
+  :unpack => 6
+  :tend   => 5
+}
+
+// Why the chore can't be done here and now, or none if it can.
+pub fn Habitat.refusal(self, chore: Chore) -> Text? {
+  match chore {
+    :go(room) if room == @room => "You're in the {room.name} already."
+    :unpack if @room is :greenhouse => "The parcels from home are in the bunk, store and cupola."
+    :unpack if @next_to_unpack() is none => "There's nothing left here but the packing."
+    :tend if @room is not :greenhouse => "The beans are in the greenhouse."
+    else => none
+  }
+}
+
+pub fn Habitat.work(edit self, chore: Chore, edit page: Page) {
+  require @refusal(chore) is none
+
+  match chore {
+    :go(room) => {
+      @room = room
+      @look(edit page)
+    }
+    :unpack => {
+      is_first = not @has_opened(@room)
+      @find(@next_to_unpack() else panic("an empty parcel is refused"), edit page)
+      if is_first and @room.card is some(relative) {
+        page.tell("With it is a card in Dad's handwriting. {rooms.card(relative)}")
+      }
+
+      if @next_to_unpack() is not none { page.tell("There's something else underneath.") }
+    }
+    :tend => {
+      page.tell(rooms.tending(@tendings))
+      @tendings += 1
+      if @tendings == tendings_to_find_label { @find(:label, edit page) }
+    }
+  }
+}
+
+fn Habitat.find(edit self, keepsake: Keepsake, edit page: Page) {
+  @found.push(keepsake)
+  page.tell(rooms.keepsake(keepsake))
+  page.tell(
+    "Now you can SAY {keepsake.gives.name.upper_ascii()}: \"{words.wording(keepsake.gives)}\""
+  )
+}
+
+pub fn Habitat.look(self, edit page: Page) {
+  page.tell("{@room.name.upper_ascii()}. {rooms.description(@room)}")
+  if @next_to_unpack() is not none { page.add("", "There's more here to UNPACK.") }
+  if @room is :greenhouse { page.add("", "You could TEND the beans.") }
+  others = Room.all.filter(room => room != @room).map(room => room.name.upper_ascii())
+  page.add("", "You can GO to the {others[0]}, the {others[1]} or the {others[2]}.")
+}
+
+// A keepsake can be looked at anywhere, once it's found.
+pub fn Habitat.examine(self, name: Str) -> Text {
+  if @found.first_where(keepsake => keepsake.name == name) is some(keepsake) {
+    return rooms.keepsake(keepsake)
+  }
+
+  if name is "card" | "cards" and not @cards().is_empty() {
+    return @cards().map(rooms.card).join(" ")
+  }
+
+  rooms.scenery(@room, name) else "You see nothing of the kind in the {@room.name}."
+}
