@@ -5,6 +5,7 @@ import ./evening { Evening }
 import ./habitat { Chore, Habitat, Keepsake }
 import ./minutes { delay, on_clock }
 import ./page { Page }
+import ./story/epilogue
 import ./story/telling
 import ./transcript
 import ./words { Saying, Words, plain_words, wording }
@@ -49,7 +50,10 @@ pub fn Game.play(edit self, command: Command) -> Page {
     :wait(length) => @spend(length, edit page)
     :wait_until(minute) if minute > @call.now() => @spend(minute - @call.now(), edit page)
     :wait_until(_) => page.tell("It's {on_clock(@call.now())} already.")
-    :sleep => @spend(call_ends, edit page)
+    :sleep => {
+      page.tell("You doze with the earpiece in, and the evening washes over you.")
+      while not @is_over() { @call.pass_minute(none) }
+    }
     :help => telling.add_help(edit page)
     :quit => {
       @has_quit = true
@@ -58,6 +62,7 @@ pub fn Game.play(edit self, command: Command) -> Page {
     :unclear(advice) => page.tell(advice)
   }
 
+  if @call.now() >= call_ends { @add_ending(edit page) }
   if not @is_over() { @add_prompt(edit page) }
   page
 }
@@ -91,6 +96,17 @@ fn Game.add_prompt(self, edit page: Page) {
     "[It's {on_clock(now)}. You're hearing {on_clock(now - delay)}. "
       + "Words sent now land at {on_clock(now + delay)}.]",
   )
+}
+
+fn Game.add_ending(self, edit page: Page) {
+  record = (copy @call).hang_up()
+  page.tell("The line goes quiet. It has been quiet for twenty minutes.")
+  page.tell("THE EVENING AS YOU HEARD IT")
+  transcript.add_as_you_heard(edit page, record)
+  page.tell("THE EVENING AS THEY HEARD IT")
+  transcript.add_as_they_heard(edit page, record)
+  page.tell("AFTERWARDS")
+  epilogue.add(edit page, record.kitchen, @home.tendings)
 }
 
 fn Game.add_sayings(self, edit page: Page) {

@@ -97,3 +97,65 @@ test "every saying and every card can be found" {
   expect Set.of(game.home.sayings()) == Set.of(Saying.all)
   expect game.home.cards() == family.Relative.all
 }
+
+// The text from one heading to the next.
+fn between(text: Str, first: Str, second: Str) -> Text {
+  (_, some(rest)) = text.cut_text(first) else panic("no {first}")
+  (section, some(_)) = rest.cut_text(second) else panic("no {second}")
+  section
+}
+
+test "the ending shows each remark beside what you were answering, and beside what they were" {
+  ending = first_evening().enter("say keep; wait until 21:50; say Goodnight, Bishop; sleep")
+  yours = between(ending, "AS YOU HEARD IT", "AS THEY HEARD IT")
+  theirs = between(ending, "AS THEY HEARD IT", "AFTERWARDS")
+  expect yours.contains("do we let it go? > 17:20 Kit: Keep it, it was Dad's. 17:23 Davy:")
+  expect theirs.contains("eleven years ago. > 17:40 Kit: Keep it, it was Dad's. 17:40 Mum: It was!")
+
+  expect yours.contains("> 21:50 Kit: Goodnight, Bishop") and not yours.contains("thumps his tail")
+  expect theirs.contains("> 22:10 Kit: Goodnight, Bishop 22:10 (The kitchen is dark.")
+  expect ending.contains("The mustard is dusted weekly")
+  expect ending.contains("You made up with 0 of the 3.")
+}
+
+test "quitting skips the ending" { expect not first_evening().enter("quit").contains("THE END") }
+
+// The timed lines of a page, from one heading to the next, with their minutes.
+fn timed_lines(page: Page, heading: Str) -> List<(Int, Text)> {
+  start =
+    page.paragraphs.find_where(paragraph => paragraph.text == heading) else panic("no {heading}")
+
+  var found = List<(Int, Text)>()
+  for paragraph in page.paragraphs[start + 2..] {
+    minute = minutes.from_clock(paragraph.margin.trim_chars(">").trim()) else break
+    found.push((minute, paragraph.text))
+  }
+
+  found
+}
+
+test "however you play, the two evenings hold the same lines, twenty minutes apart" (
+  number: evening.Number,
+  commands: List<Command>,
+) {
+  var game = Game.start(number).0, last_page = Page {}
+  for command in commands + [Command.sleep] {
+    if game.is_over() or command is :quit { continue }
+    said_before = copy game.call.said
+    last_page = game.play(command)
+    expect game.call.said[..said_before.size] == said_before
+  }
+
+  yours = timed_lines(last_page, "THE EVENING AS YOU HEARD IT")
+  theirs = timed_lines(last_page, "THE EVENING AS THEY HEARD IT")
+  family_at_home = theirs.filter(((at, text)) => at <= 280 and not text.starts_with("Kit:"))
+  family_on_mars = yours.filter(((_, text)) => {
+    not text.starts_with("Kit:") and not text.starts_with("(Your voice")
+  })
+
+  expect family_on_mars == family_at_home.map(((at, text)) => (at + 20, text))
+
+  sent = yours.filter(((_, text)) => text.starts_with("Kit:")).map(((at, _)) => at + 20)
+  expect sent == theirs.filter(((_, text)) => text.starts_with("Kit:")).map(((at, _)) => at)
+  expect sent.size == game.call.said.count(spoken => spoken is not none)
+}
