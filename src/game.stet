@@ -122,7 +122,7 @@ fn Game.say(edit self, typed: Str, edit page: Page) {
   if plain_words(typed).is_empty() or typed.to_int() is not none { return @add_sayings(edit page) }
   spoken = understand(typed)
   if spoken is :saying(saying) and @refusal(saying) is some(reason) { return page.tell(reason) }
-  page.tell("You say, \"{spoken.text()}\" It will land at {on_clock(@call.now() + delay)}.")
+  page.tell("You say: \"{spoken.text()}\" (It will land at {on_clock(@call.now() + delay)}.)")
   @call.pass_minute(spoken)
   @add_news(edit page)
 }

@@ -81,7 +81,9 @@ pub fn Habitat.work(edit self, chore: Chore, edit page: Page) {
       is_first = not @has_opened(@room)
       @find(@next_to_unpack() else panic("an empty parcel is refused"), edit page)
       if is_first and @room.card is some(relative) {
-        page.tell("With it is a card in Dad's handwriting. {rooms.card(relative)}")
+        page.tell(
+          "With it is a card in Dad's handwriting, about {relative.title}. {rooms.card(relative)}"
+        )
       }
 
       if @next_to_unpack() is not none { page.tell("There's something else underneath.") }

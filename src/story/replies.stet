@@ -36,7 +36,7 @@ pub table on_trifle(trifle: Trifle, gist: Gist) -> Line {
   :spider    | :yours  => pip("Mine? A whole spider? Oh, Kit. Oh, it's what I've always wanted.")
   :spider    | :love   => mum("They've nothing with legs up there, Ros. Hold the spider up.")
 
-  :moustache | :keep   => ros("It was not. We buried your father in his moustache. I checked.")
+  :moustache | :keep   => ros("It was not. Your father took his moustache with him. I checked.")
   :moustache | :let_go => mum("Even Mars is against it. I'll leave a razor where he'll find it.")
   :moustache | :sorry  => ros("We all failed to stop that moustache, Kit. You were furthest away.")
   :moustache | :thanks => mum("He did grow it all himself, that's true. Nobody would have helped.")
@@ -86,7 +86,7 @@ pub table happy_gist(trifle: Trifle) -> Gist {
 
 pub table happy_turn(trifle: Trifle) -> Line {
   :mustard   => room("The mustard is lifted onto the mantelpiece, next to the wedding photograph.")
-  :tooth     => room("There's a very small click, and then applause.")
+  :tooth     => room("Pip gives the tooth a farewell wobble. Everybody stands.")
   :spider    => room("The spider is christened Commander Knees.")
   :moustache => room("Pip writes the review down for her father, and sticks it on the fridge.")
   :smell     => room("Mum laughs until she has to hold on to the draining board.")

@@ -44,7 +44,7 @@ pub fn about_house(talk: HouseTalk, tonight: Evening) -> List<Line> {
       mum("Half past nine. Phones down. It's time we said what's to be done with the house."),
       davy("Sell. I'm sorry, but sell."),
       ros("Keep. I am not sorry."),
-      mum("One each. We'll give Mars a last minute or two. The house, Kit: keep it, or let it go?"),
+      mum("One each. This is your last chance, Kit. The house: keep it, or let it go?"),
     ]
   }
 }
@@ -115,7 +115,7 @@ pub fn about_trifle(trifle: Trifle) -> List<Line> {
       pip("I found a gnome in the hedge. He's got no trousers on. He was made like that."),
       ros("Good heavens. Turn that gnome to the wall."),
       davy("That gnome's been in the hedge the whole time? Facing the vicarage?"),
-      mum("Well, I never bought him. Does anybody know anything about this gnome?"),
+      mum("Well, I never bought him. I don't know where to look, with that gnome."),
     ]
     :recorder => [
       pip("I'm going to play 'London's Burning' on my recorder now. I know most of the holes."),

@@ -5,7 +5,7 @@ import /src/page { Page }
 pub fn add_introduction(edit page: Page, evening_number: Int) {
   page.tell("WHEN THIS REACHES YOU (evening {evening_number})")
   page.tell(
-    "You are Kit, six years gone from Earth, and you grow beans on Mars. Dad died in the spring. "
+    "You are Kit, six years gone from Earth, and you grow beans on Mars. Dad died last year. "
       + "Today Mum, your brother Davy, his daughter Pip and Aunt Ros are sitting down in the "
       + "kitchen to decide about the house, and you have been propped against the bread bin."
   )
@@ -13,7 +13,8 @@ pub fn add_introduction(edit page: Page, evening_number: Int) {
   page.tell(
     "Words take twenty minutes each way. What you hear is already over, and what you say will "
       + "land in a conversation that hasn't happened yet. You would like, by the end of the "
-      + "evening, for all three of them to have stopped being hurt. (HELP lists what you can do.)"
+      + "evening, to have made it up with Mum, Davy and Ros. The words for that are somewhere among "
+      + "your things. (HELP lists what you can do.)"
   )
 }
 
