@@ -9,6 +9,7 @@ pub type Command =
   | look
   | examine(name: Text)
   | chore(Chore)
+  | notes
   | list_sayings
   | say(Text)
   | recall
@@ -38,6 +39,7 @@ pub fn parse(line: Str) -> Command {
     "go" | "walk" | "enter" | "climb" => parse_go(noun)
     "unpack" | "open" => :chore(:unpack)
     "tend" | "water" => :chore(:tend)
+    "notes" | "clues" | "hint" => :notes
     "inventory" | "i" => :list_sayings
     "say" | "send" | "talk" => if rest.is_empty() { :list_sayings } else { :say(rest) }
     "recall" | "unsay" | "unsend" | "undo" | "cancel" => :recall

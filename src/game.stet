@@ -4,6 +4,7 @@ import ./command { Command }
 import ./evening { Evening }
 import ./habitat { Chore, Habitat, Keepsake }
 import ./minutes { delay, on_clock }
+import ./notebook
 import ./page { Page }
 import ./story/epilogue
 import ./story/telling
@@ -43,6 +44,7 @@ pub fn Game.play(edit self, command: Command) -> Page {
     :look => @home.look(edit page)
     :examine(name) => page.tell(@home.examine(name))
     :chore(chore) => @work(chore, edit page)
+    :notes => notebook.add(edit page, @call, @home)
     :list_sayings => @add_sayings(edit page)
     :say(typed) => @say(typed, edit page)
     :recall => page.tell(@why_no_recall())

@@ -39,6 +39,7 @@ test "each command takes its time" {
     ("say 2", 0),
     ("say \"\"", 0),
     ("help", 0),
+    ("notes", 0),
     ("recall", 0),
     ("dance", 0),
     ("", 0),
@@ -96,6 +97,17 @@ test "every saying and every card can be found" {
 
   expect Set.of(game.home.sayings()) == Set.of(Saying.all)
   expect game.home.cards() == family.Relative.all
+}
+
+test "the notes hold only what you've found and heard" {
+  var game = Game.start(5).0
+  expect not game.enter("notes").contains("JEAN")
+  expect game.enter("go bunk; unpack; wait until 17:32; notes").contains("Began: Not that")
+  expect game.enter("wait 1; notes").contains("Proposed during peas.' Began: 17:13 DAVY")
+  expect not game.enter("wait until 17:49; notes").contains("funeral")
+  expect game.enter("say miss; notes").contains("MUM Said: \"I kept a chair for Kit at the funeral")
+  expect game.enter("notes").contains("On its way, to land at 18:09: \"I miss it")
+  expect not game.enter("wait until 18:09; notes").contains("On its way")
 }
 
 // The text from one heading to the next.

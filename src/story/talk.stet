@@ -50,7 +50,7 @@ pub fn about_house(talk: HouseTalk, tonight: Evening) -> List<Line> {
 }
 
 // Each grievance is aired in the opening, so that the player can tell which keepsake answers it.
-fn complaint(grievance: Grievance) -> Line {
+pub fn complaint(grievance: Grievance) -> Line {
   match grievance {
     :funeral => mum(
       "I kept a chair for Kit at the funeral, and not so much as a letter came to put on it. "

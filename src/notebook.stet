@@ -1,0 +1,54 @@
+// Kit's notes, which gather the clues that have turned up so far and nothing else.
+import ./call { Call }
+import ./family { Relative }
+import ./habitat { Habitat }
+import ./lines { Line }
+import ./minutes { delay, on_clock }
+import ./page { Page }
+import ./story/habits
+import ./story/rooms
+import ./story/talk
+
+pub fn add(edit page: Page, call: Call, home: Habitat) {
+  heard = heard_so_far(call)
+  for relative in Relative.all {
+    page.gap()
+    page.add("", relative.title.upper_ascii())
+    for (_, line) in heard {
+      if is_complaint(line, relative) { page.add("  Said:   ", "\"{line.words}\"") }
+    }
+
+    if not home.cards().has(relative) {
+      page.add("  Card:   ", "Dad timed everybody. His card must be in one of the parcels.")
+      continue
+    }
+
+    page.add("  Card:   ", rooms.card(relative))
+    signs = heard.filter(((_, line)) => line.words == habits.first_sign(relative))
+    times = signs.map(((minute, _)) => on_clock(minute)).join(", ")
+    page.add("  Began:  ", if signs.is_empty() { "Not that you've heard, yet." } else { times })
+  }
+
+  page.gap()
+  for minute, spoken in call.said {
+    if spoken is some(words) and minute + delay > call.now() {
+      page.add("On its way, to land at {on_clock(minute + delay)}: ", "\"{words.text()}\"")
+    }
+  }
+}
+
+fn heard_so_far(call: Call) -> List<(Int, Line)> {
+  var heard = List<(Int, Line)>()
+  for minute in 0..call.now() {
+    beat = call.heard(minute) else break
+    for line in beat.talk { heard.push((minute, line)) }
+  }
+
+  heard
+}
+
+fn is_complaint(line: Line, relative: Relative) -> Bool {
+  family.Grievance.all.any(grievance => {
+    grievance.holder == relative and line == talk.complaint(grievance)
+  })
+}
