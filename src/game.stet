@@ -39,6 +39,18 @@ pub fn Game.is_over(self) -> Bool { @has_quit or @call.now() >= call_ends }
 pub fn Game.play(edit self, command: Command) -> Page {
   require not @is_over()
 
+  // No command takes anything back.
+  claim @call.said.starts_with(old @call.said)
+
+  // Waits and chores run the call's clock, and with it the kitchen, for as long as they take.
+  claim if command is :wait(length) { has_run_for(old @call, @call, length) }
+  claim if command is :chore(chore) and (old @home).refusal(chore) is none {
+    has_run_for(old @call, @call, habitat.minutes_for(chore))
+  }
+
+  // Nothing is sent unless the player says it.
+  claim if command is not :say(_) { is_silent_since(old @call, @call) }
+
   var page = Page {}
   match command {
     :look => @home.look(edit page)
@@ -67,6 +79,14 @@ pub fn Game.play(edit self, command: Command) -> Page {
   if @call.now() >= call_ends { @add_ending(edit page) }
   if not @is_over() { @add_prompt(edit page) }
   page
+}
+
+spec fn has_run_for(before: Call, after: Call, length: Int) -> Bool {
+  after.said.size == min(before.said.size + length, call_ends)
+}
+
+spec fn is_silent_since(before: Call, after: Call) -> Bool {
+  every minute in before.said.size..after.said.size { after.said[minute] is none }
 }
 
 fn Game.work(edit self, chore: Chore, edit page: Page) {
