@@ -75,14 +75,14 @@ table gist_of_word(word: Str) -> Gist? {
 // The family goes by the first telling word, and notices a "don't" earlier in the same clause.
 fn guess_gist(text: Str) -> Gist? {
   for clause in text.split_in(clause_ends) {
-    spoken = plain_words(clause)
-    var is_negated = false
-    for at, word in spoken {
+    var is_negated = false, has_let = false
+    for word in plain_words(clause) {
       if word is "dont" | "not" | "never" | "cant" | "wont" | "mustnt" | "shouldnt" {
         is_negated = true
       }
 
-      is_letting_go = word == "go" and spoken[..at].has("let")
+      if word == "let" { has_let = true }
+      is_letting_go = has_let and word == "go"
       gist = (if is_letting_go { Gist.let_go } else { gist_of_word(word) }) else continue
       return if is_negated { opposite(gist) } else { gist }
     }

@@ -3,12 +3,52 @@
 set -eu
 
 expect_text() {
-  grep -qF -- "$1" out || { echo "expected '$1', but got: $(tail -n 40 out)"; exit 1; }
+  grep -qF -- "$1" out || { echo "expected '$1', but got: $(tail -n 40 out | cut -c 1-200)"; exit 1; }
 }
 
 printf 'say keep\nwait 40\n' | "$PROGRAM" --evening 1 > out
 expect_text "> 17:40  Kit: Keep it, it was Dad's."
 expect_text 'The mustard is lifted onto the mantelpiece'
+
+# A whole evening, played to a peace. The habits' signs come at 18:27, 18:45 and 19:11.
+"$PROGRAM" --evening 5 > out <<'END'
+go bunk
+unpack
+unpack
+go store
+unpack
+unpack
+go greenhouse
+tend
+tend
+tend
+wait until 18:52
+say letter
+wait until 19:15
+say stopwatch
+wait until 19:39
+say label
+wait until 21:15
+say sell
+sleep
+END
+expect_text 'THE EVENING AS YOU HEARD IT'
+expect_text 'THE EVENING AS THEY HEARD IT'
+expect_text 'The house is sold, kindly.'
+expect_text 'You have made peace.'
+if grep -q '.\{79\}' out; then echo 'a line is too wide for a terminal'; exit 1; fi
+
+# Bytes that aren't text, a speech of three megabytes, and a great many commands that take no time.
+{
+  printf 'say \377\376 mustard \033[2J\n'
+  printf 'say '
+  yes go | head -n 1000000 | tr '\n' ' '
+  echo
+  yes dance | head -n 100000
+  echo sleep
+} | "$PROGRAM" --evening 1 > out
+expect_text 'THE END.'
+if grep -q "$(printf '\033')" out; then echo 'an escape was printed'; exit 1; fi
 
 "$PROGRAM" --help > out
 expect_text usage
