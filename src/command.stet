@@ -31,11 +31,7 @@ pub fn parse(line: Str) -> Command {
   rest = unicode.trim(after else "")
   noun = plain_words(rest).last() else ""
   match verb.lower_ascii()[..] {
-    "look" | "l" | "examine" | "x" | "read" => if noun is "" | "around" {
-      :look
-    } else {
-      :examine(noun)
-    }
+    "look" | "l" | "examine" | "x" | "read" => parse_look(noun)
     "go" | "walk" | "enter" | "climb" => parse_go(noun)
     "unpack" | "open" => :chore(:unpack)
     "tend" | "water" => :chore(:tend)
@@ -44,13 +40,17 @@ pub fn parse(line: Str) -> Command {
     "say" | "send" | "talk" => if rest.is_empty() { :list_sayings } else { :say(rest) }
     "recall" | "unsay" | "unsend" | "undo" | "cancel" => :recall
     "listen" => :listen
-    "wait" | "z" => parse_wait(rest.lower_ascii().words().list())
+    "wait" | "z" => parse_wait(rest.lower_ascii().trim_prefix("for ").words().list())
     "sleep" => :sleep
     "help" | "?" => :help
     "quit" | "q" => :quit
     name if Room.from_name(name) is some(room) => :chore(:go(room))
     else => :unclear("That isn't something you can do here. HELP lists what is.")
   }
+}
+
+fn parse_look(name: Str) -> Command {
+  if name is "" | "around" | "room" { :look } else { :examine(name) }
 }
 
 fn parse_go(name: Str) -> Command {
@@ -62,7 +62,6 @@ fn parse_go(name: Str) -> Command {
 fn parse_wait(terms: [Str]) -> Command {
   match terms {
     [] => :wait(default_wait)
-    ["for", ..] => parse_wait(terms[1..])
     [time] | ["until" | "till", time] if minutes.from_clock(time) is some(at) => :wait_until(at)
     [count] | [count, "minute" | "minutes" | "min" | "mins"] if length(count) is some(n) => :wait(n)
     else => :unclear("Wait how long? Try WAIT 5, or WAIT UNTIL 18:30.")
@@ -92,6 +91,7 @@ test parse {
 
 test "a wait that makes no sense is refused" {
   expect parse("wait {each("0", "-3", "soon", "until", "99999999999999999999")}") is :unclear(_)
+  expect parse("wait {"for ".repeat(200_000)}") is :unclear(_)
 }
 
 test "what's said can't steer the terminal" {

@@ -2,6 +2,7 @@
 import ./call { Call }
 import ./command { Command }
 import ./evening { Evening }
+import ./family { Relative }
 import ./habitat { Chore, Habitat, Keepsake }
 import ./minutes { delay, on_clock }
 import ./notebook
@@ -175,7 +176,15 @@ fn understand(typed: Str) -> Words {
   :own(typed.trim_chars("\"").trim())
 }
 
-fn key_words(text: Str) -> List<Text> { plain_words(text).filter(word => word != "the") }
+// "The tin to Mum" is just the tin, since everybody hears everything.
+fn key_words(text: Str) -> List<Text> {
+  var key = plain_words(text).filter(word => word != "the")
+  if key.last_items(2) is ["to", name] and Relative.from_name(name) is not none {
+    key.truncate(key.size - 2)
+  }
+
+  key
+}
 
 fn Game.why_no_recall(self) -> Text {
   sent = @call.said.find_last_where(spoken => spoken is not none)

@@ -1,5 +1,3 @@
-import ./family
-
 // Plays the commands, and returns what the last of them printed, without its wrapping.
 fn Game.enter(edit self, commands: Str) -> Text {
   var page = Page {}
@@ -77,9 +75,10 @@ test "a keepsake gives you something to say, three times" {
   var game = first_evening()
   expect game.enter("say tin").contains("haven't found the words")
   expect game.enter("look at tin").contains("nothing of the kind")
+  expect game.enter("look at the greenhouse").contains("Forty feet of runner beans")
   expect game.enter("go bunk; unpack").contains("Now you can SAY TIN")
   expect game.enter("go store; look at tin").contains("You forgot these")
-  expect game.enter("say tin; say the sandwich tin; say").contains("I'm sorry.\" (1 left)")
+  expect game.enter("say tin to Mum; say the sandwich tin; say").contains("I'm sorry.\" (1 left)")
   expect game.enter("say I couldn't face it so I crept out, I'm sorry").contains("It will land")
   expect game.enter("say tin").contains("as many times as you can mean it")
   expect game.call.said.count(spoken => spoken == :saying(:tin)) == 3
@@ -96,7 +95,7 @@ test "every saying and every card can be found" {
   }
 
   expect Set.of(game.home.sayings()) == Set.of(Saying.all)
-  expect game.home.cards() == family.Relative.all
+  expect game.home.cards() == Relative.all
 }
 
 test "the notes hold only what you've found and heard" {

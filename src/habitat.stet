@@ -118,6 +118,7 @@ pub fn Habitat.examine(self, name: Str) -> Text {
     return rooms.keepsake(keepsake)
   }
 
+  if name == @room.name { return rooms.description(@room) }
   if name is "card" | "cards" and not @cards().is_empty() {
     return @cards().map(rooms.card).join(" ")
   }
