@@ -2,7 +2,6 @@
 //
 // After the opening come three rounds. In each, every relative has a quiet moment, with a stretch
 // of talk before it. Then the family votes, and goes to bed.
-import arrays
 import random
 import ./family { Grievance, Relative }
 
@@ -36,12 +35,17 @@ pub type Evening {
 
 pub fn Evening.new(number: Number) -> Evening {
   var rng = random.new(number)
-  grievances = arrays.map(Relative.all, relative => {
-    choices = Grievance.all.filter(grievance => grievance.holder == relative)
-    choices[rng.below(choices.size)]
-  })
-
+  grievances = [
+    draw_grievance(:mum, edit rng),
+    draw_grievance(:davy, edit rng),
+    draw_grievance(:ros, edit rng),
+  ]
   Evening { number, scenes: draw_scenes(edit rng), grievances }
+}
+
+fn draw_grievance(relative: Relative, edit rng: random.Rng) -> Grievance {
+  choices = Grievance.all.filter(grievance => grievance.holder == relative)
+  choices[rng.below(choices.size)]
 }
 
 fn draw_scenes(edit rng: random.Rng) -> List<Scene> {

@@ -9,7 +9,7 @@ const program_name = "when-this-reaches-you"
 
 // A text adventure in which you join a family argument from Mars.
 data Options {
-  evening: evening.Number?,  // play this evening, from 1 to 999, and not a random one
+  evening: evening.Number?,  // play this evening, and not a random one
 }
 
 Options is cli.Cli { evening as "-e --evening N" }

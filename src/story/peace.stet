@@ -44,7 +44,7 @@ pub fn mending(grievance: Grievance) -> List<Line> {
 pub table contentment(relative: Relative, round: Round) -> Line {
   :mum  | 2 => mum("You used to eat these faster than I could shell them. I've saved you a pod.")
   :mum  | _ => mum("No need to say anything, Kit. It's just nice, knowing you're on.")
-  :davy | 2 => davy("Saw you over the allotments just now. Little orange dot. I waved, like an idiot.")
+  :davy | 2 => davy("Pip says you're behind the sun. So I waved at the sun, like an idiot.")
   :davy | _ => davy("Did the long way in the same time. Feel like I've put a bag down.")
   :ros  | 2 => ros("I have poured you a cup, Kit. I'm aware that it's irrational.")
   :ros  | _ => ros("This is a better cup than the last, and it's the same tea.")
