@@ -15,3 +15,25 @@
 6. Every evening has a peace that I can reach, and what the game shows me is enough to time it.
 7. The ending shows the whole evening twice: in the order that I heard it, and in the order that
    they did.
+
+## Other rules
+These give some of the puzzle away.
+- The kitchen sits down at 17:00, votes from 21:30 and goes to bed at 21:40. You play from 17:20 to
+  22:00. Words that land after bedtime reach only the dog, and show only in their half of the ending.
+- An evening's number settles the order and length of the talk, and which of two grievances each
+  relative has. The habits are the same on every evening, and the first subject after the opening is
+  always the mustard.
+- A quiet moment lasts 10 minutes, and each relative has three. Mum's comes 45 minutes after the
+  pods go in to soak, Davy's 50 after the dog drops his lead, and Ros's 48 after the kettle goes on.
+- The kettle whistles for the 3 minutes before Ros's tea. Only the last word of a message gets past
+  it, and the message has no other effect.
+- Peace means that all three quarrels are mended. It doesn't depend on the house.
+- Your vote decides the house. It's the last "keep" or "let it go" that landed while the house was
+  the subject, at any time in the evening. With no vote, the house stays undecided.
+- Only a keepsake's saying can mend a quarrel. Each of those six can be sent three times, so that
+  repeating one can't stand in for aiming it. Wasting all three can put that evening's peace out of reach.
+- Words of your own are understood by their first telling word, such as keep, sell, sorry, thanks or
+  love, and "don't sell" means keep. They can vote, and cause happy accidents.
+- You hear the kitchen, and can speak, from every room. Looking, notes and refused commands take no time.
+- A chore that's begun in the call's last minutes is finished, but the call still ends at 22:00.
+- `quit`, or the end of input, leaves at once with no ending. Nothing is saved.
