@@ -25,8 +25,8 @@ the evening as you heard it and as they did.
 ## What's proved
 - In each minute, the kitchen receives exactly what you said twenty minutes before. Words that are
   still on their way make no difference to what it does.
-- The call gives out a minute of the kitchen's only once it's twenty minutes old. That the screen
-  shows no more than this before the ending is only tested.
+- When Mars listens for a minute of the kitchen's, it gets it only once it's twenty minutes old.
+  That the screen shows no more than this before the ending is only tested.
 - Nothing that's been said on either planet is changed or taken back. What's on its way when the
   call ends still lands, and only `say` sends anything.
 - The two households have always lived the same number of minutes. `wait N` and the chores take
