@@ -48,6 +48,9 @@ pub fn Kitchen.live(edit self, minute: Size, arriving: Words?) -> Beat {
       and said.gist() == if @vote == :keep { :keep } else { :let_go }
   }
 
+  // Every "keep" or "let it go" that's heard while the house is the subject becomes Kit's vote.
+  claim @vote == (vote_cast(@tonight, minute, arriving) else old @vote)
+
   var own_talk = @habit_lines(minute)
   if @tonight.scene_at(minute) is some(scene) { own_talk.append(@talk_lines(scene, minute)) }
   if minute == evening.lights_out { own_talk.append(peace.verdict(@is_at_peace(), @vote)) }
@@ -63,6 +66,17 @@ spec fn is_well_aimed(tonight: Evening, relative: Relative, minute: Int, arrivin
     and scene.subject is :quiet(who, _)
     and who == relative
     and not tonight.is_whistling(minute)
+}
+
+spec fn vote_cast(tonight: Evening, minute: Int, arriving: Words?) -> Vote? {
+  said = try arriving
+  scene = try tonight.scene_at(minute)
+  if scene.subject is not :house(_) or tonight.is_whistling(minute) { return none }
+  match said.gist() {
+    some(:keep) => :keep
+    some(:let_go) => :sell
+    else => none
+  }
 }
 
 fn Kitchen.habit_lines(self, minute: Size) -> List<Line> {

@@ -142,3 +142,32 @@ test "only what lands on the house is a vote, and the last one counts" {
   expect kitchen.live(280, :saying(:sell)).talk[0].words.starts_with("Kit says keep")
   expect kitchen.vote == :keep
 }
+
+test "a vote counts in every talk about the house, unless the kettle drowns it" {
+  (said, vote, tally) = each(
+    (Words.saying(:keep), Vote.keep, "KIT: KEEP"),
+    (Words.saying(:sell), Vote.sell, "KIT: SELL"),
+    (Words.own("Please don't sell"), Vote.keep, "KIT: KEEP"),
+    (Words.own("Let it go"), Vote.sell, "KIT: SELL"),
+  )
+
+  // On this evening, the kettle boils during a talk about the house.
+  tonight = Evening(3)
+  heard = left_alone(3)
+  whistles = minutes_of(heard, "kettle boils")
+  var talks_voted_in = Set<Subject>(), drowned_votes = 0
+  for scene in tonight.scenes {
+    for minute in scene.start..scene.end {
+      var kitchen = Kitchen(tonight)
+      reply = kitchen.answer(minute, said)
+      is_drowned = whistles.any(start => start <= minute < start + 3)
+      counts = scene.subject is :house(_) and not is_drowned
+      expect kitchen.vote == if counts { some(vote) } else { none }
+      expect reply.contains(tally) == counts
+      if counts { talks_voted_in.add(scene.subject) }
+      if scene.subject is :house(_) and is_drowned { drowned_votes += 1 }
+    }
+  }
+
+  expect talks_voted_in.size == 5 and drowned_votes > 0
+}
