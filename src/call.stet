@@ -3,7 +3,8 @@
 //
 // The claims spell out the spec's twenty minutes, so that they check `delay` too.
 import ./evening { Evening }
-import ./kitchen { Beat, Kitchen }
+import ./family { Relative, Vote }
+import ./kitchen { Beat, Kitchen, is_well_aimed, vote_cast }
 import ./minutes { delay }
 import ./words { Words }
 
@@ -19,6 +20,9 @@ pub type Call {
   // In each minute, the kitchen got exactly what was said twenty minutes before, if anything.
   claim every minute, beat in @beats { beat.words() == landing(@said, minute) }
 
+  // The kitchen remembers just what has landed: the last vote, and each quarrel that was answered.
+  claim remembers(@kitchen, @beats)
+
   // What's been said, on either planet, is never changed or taken back.
   claim every method {
     @said.size >= (old @said).size and @said[..(old @said).size] == old @said
@@ -29,6 +33,23 @@ pub type Call {
 
 spec fn landing(said: [Words?], minute: Int) -> Words? {
   if 20 <= minute < said.size + 20 { said[minute - 20] } else { none }
+}
+
+spec fn remembers(kitchen: Kitchen, beats: [Beat]) -> Bool {
+  kitchen.vote == last_vote(kitchen.tonight, beats) and every relative: Relative {
+    kitchen.mended.has(relative) == was_answered(kitchen.tonight, relative, beats)
+  }
+}
+
+spec fn last_vote(tonight: Evening, beats: [Beat]) -> Vote? {
+  last = try beats.last()
+  vote_cast(tonight, beats.size - 1, last.words()) else last_vote(tonight, beats[..beats.size - 1])
+}
+
+spec fn was_answered(tonight: Evening, relative: Relative, beats: [Beat]) -> Bool {
+  last = beats.last() else return false
+  is_well_aimed(tonight, relative, beats.size - 1, last.words())
+    or was_answered(tonight, relative, beats[..beats.size - 1])
 }
 
 // The call begins, on Mars, as the kitchen's first words arrive.
@@ -65,6 +86,7 @@ pub fn Call.hang_up(take self) -> Record {
   claim result.said == old @said
   claim result.beats.size == result.said.size + 20
   claim every minute, spoken in result.said { result.beats[minute + 20].words() == spoken }
+  claim remembers(result.kitchen, result.beats)
 
   said = copy @said
   var rest = self

@@ -129,7 +129,7 @@ fn Game.add_ending(self, edit page: Page) {
   page.tell("THE EVENING AS THEY HEARD IT")
   transcript.add_as_they_heard(edit page, record)
   page.tell("AFTERWARDS")
-  epilogue.add(edit page, record.kitchen, @home.tendings)
+  for text in epilogue.paragraphs(record.kitchen, @home.tendings) { page.tell(text) }
 }
 
 fn Game.add_sayings(self, edit page: Page) {

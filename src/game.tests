@@ -129,6 +129,53 @@ test "the ending shows each remark beside what you were answering, and beside wh
   expect ending.contains("You made up with 0 of the 3.")
 }
 
+test "the kitchen's verdict and the epilogue both follow your vote, and whom you made up with" {
+  (vote, verdict, house_at_peace, house_at_odds) = each(
+    (
+      "say keep",
+      "Kit says keep",
+      "The house is kept. It still leaks",
+      "The house is kept, and not",
+    ),
+    (
+      "say sell",
+      "Kit says let it go",
+      "The house is sold, kindly.",
+      "The house is sold. The money",
+    ),
+    ("say miss", "", "The house is never quite decided.", "The offer lapses."),
+  )
+
+  var game = Game.start(5).0, outcomes = List<Text>(), mended = 0
+  _ = game.enter("go bunk; unpack; unpack; go store; unpack; unpack; greenhouse; tend; tend; tend")
+  for (apology, if_said, if_not) in [
+    ("wait until 18:52; say letter", "You finish the letter.", "Mum says that it was lovely"),
+    ("wait until 19:15; say stopwatch", "You time things for Davy", "Davy drives home"),
+    ("wait until 19:39; say label", "The first named variety", "Aunt Ros sends a card"),
+  ] {
+    is_said = each(true, false)
+    if is_said {
+      _ = game.enter(apology)
+      mended += 1
+    }
+
+    outcomes.push(if is_said { if_said } else { if_not })
+  }
+
+  ending = game.enter("wait until 21:15; {vote}; sleep")
+  is_peace = mended == 3
+  undecided = if is_peace { "Kit never did say." } else { "One each, and no vote from Kit." }
+  expect ending.contains("21:40 Mum: {if verdict.is_empty() { undecided } else { verdict }}")
+  expect ending.contains("very polite about the coats") == not is_peace
+
+  afterwards = between(ending, "AFTERWARDS ", " THE END.")
+  expect afterwards.starts_with(if is_peace { house_at_peace } else { house_at_odds })
+  for outcome in outcomes { expect afterwards.contains(outcome) }
+  expect afterwards.ends_with("You have made peace.") == is_peace
+  expect afterwards.contains("You made up with {mended} of the 3.") == not is_peace
+  expect afterwards.ends_with("again with --evening 5.") == not is_peace
+}
+
 test "quitting skips the ending" { expect not first_evening().enter("quit").contains("THE END") }
 
 // The timed lines of a page, from one heading to the next, with their minutes.

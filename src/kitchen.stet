@@ -58,7 +58,12 @@ pub fn Kitchen.live(edit self, minute: Size, arriving: Words?) -> Beat {
   Beat { talk: own_talk, arrival: @hear(minute, said) }
 }
 
-spec fn is_well_aimed(tonight: Evening, relative: Relative, minute: Int, arriving: Words?) -> Bool {
+pub spec fn is_well_aimed(
+  tonight: Evening,
+  relative: Relative,
+  minute: Int,
+  arriving: Words?,
+) -> Bool {
   arriving is some(:saying(saying))
     and saying.answers is some(grievance)
     and tonight.grievances[Int(relative)] == grievance
@@ -68,7 +73,7 @@ spec fn is_well_aimed(tonight: Evening, relative: Relative, minute: Int, arrivin
     and not tonight.is_whistling(minute)
 }
 
-spec fn vote_cast(tonight: Evening, minute: Int, arriving: Words?) -> Vote? {
+pub spec fn vote_cast(tonight: Evening, minute: Int, arriving: Words?) -> Vote? {
   said = try arriving
   scene = try tonight.scene_at(minute)
   if scene.subject is not :house(_) or tonight.is_whistling(minute) { return none }

@@ -2,25 +2,35 @@
 import /src/evening { Trifle }
 import /src/family { Grievance, Relative, Vote }
 import /src/kitchen { Kitchen }
-import /src/page { Page }
 
-pub fn add(edit page: Page, kitchen: Kitchen, tendings: Size) {
-  page.tell(house(kitchen.is_at_peace(), kitchen.vote))
+pub fn paragraphs(kitchen: Kitchen, tendings: Size) -> List<Text> {
+  // It opens with the house, which goes the way that Kit voted.
+  claim result[0].starts_with("The house is kept") == (kitchen.vote == :keep)
+  claim result[0].starts_with("The house is sold") == (kitchen.vote == :sell)
+
+  // It closes by announcing peace if all three quarrels are mended, and only then.
+  claim (result.last() == "You have made peace. THE END.")
+    == every relative: Relative { kitchen.mended.has(relative) }
+
+  var told: List<Text> = [house(kitchen.is_at_peace(), kitchen.vote)]
   for relative in Relative.all {
     grievance = kitchen.tonight.grievance_of(relative)
-    page.tell(if kitchen.mended.has(relative) { mended(grievance) } else { unmended(relative) })
+    told.push(if kitchen.mended.has(relative) { mended(grievance) } else { unmended(relative) })
   }
 
   if not kitchen.happy_accidents.is_empty() {
-    page.tell("And by pure misunderstanding: {kitchen.happy_accidents.map(legacy).join(" ")}")
+    told.push("And by pure misunderstanding: {kitchen.happy_accidents.map(legacy).join(" ")}")
   }
 
-  page.tell(beans(tendings))
-  if kitchen.is_at_peace() { return page.tell("You have made peace. THE END.") }
-  page.tell(
-    "You made up with {kitchen.mended.size} of the 3. There was a way to reach them all: "
-      + "play this evening again with --evening {kitchen.tonight.number}. THE END."
-  )
+  told.push(beans(tendings))
+  told.push(last_word(kitchen))
+  told
+}
+
+fn last_word(kitchen: Kitchen) -> Text {
+  if kitchen.is_at_peace() { return "You have made peace. THE END." }
+  "You made up with {kitchen.mended.size} of the 3. There was a way to reach them all: "
+    + "play this evening again with --evening {kitchen.tonight.number}. THE END."
 }
 
 table house(is_peace: Bool, vote: Vote?) -> Str {

@@ -62,6 +62,9 @@ pub fn tally(vote: Vote) -> Line {
 }
 
 pub fn verdict(is_peace: Bool, vote: Vote?) -> List<Line> {
+  claim result[0].words.starts_with("Kit says keep") == (vote == :keep)
+  claim result[0].words.starts_with("Kit says let it go") == (vote == :sell)
+
   decision: List<Line> = match (is_peace, vote) {
     (true, some(:keep)) => [
       mum("Kit says keep, so we keep it."),
