@@ -8,8 +8,12 @@ import ./kitchen { Beat, Kitchen, is_well_aimed, vote_cast }
 import ./minutes { delay }
 import ./words { Words }
 
-// Both lists have an item for each minute since five o'clock.
-pub type Call {
+// The call ends when Mars hears the light go off.
+pub const call_ends = evening.lights_out + delay
+
+// Both lists have an item for each minute since five o'clock. A call is unique, since a copy could
+// be run ahead to hear what hasn't arrived.
+pub unique type Call {
   pub readonly said: List<Words?>,  // What left Mars in that minute.
   beats: List<Beat>,                // What happened in the kitchen.
   kitchen: Kitchen,
@@ -82,21 +86,24 @@ pub fn Call.heard(self, minute: Size) -> Beat? {
 pub data Record { said: List<Words?>, beats: List<Beat>, kitchen: Kitchen }
 
 // Words that are on their way still land after the call is over.
-pub fn Call.hang_up(take self) -> Record {
-  claim result.said == old @said
+pub fn Call.hang_up(self) -> Record {
+  // Nobody sees the kitchen's side before ten o'clock.
+  proved require @said.size >= 300
+  require @now() >= call_ends
+
+  claim result.said == @said
   claim result.beats.size == result.said.size + 20
   claim every minute, spoken in result.said { result.beats[minute + 20].words() == spoken }
   claim remembers(result.kitchen, result.beats)
 
-  said = copy @said
-  var rest = self
+  var rest = Call { said: @said, beats: @beats, kitchen: @kitchen }
   for waited in 0..delay {
-    invariant rest.said.size == said.size + waited and rest.said[..said.size] == said
+    invariant rest.said.size == @said.size + waited and rest.said[..@said.size] == @said
 
     rest.pass_minute(none)
   }
 
-  Record { said, beats: rest.beats, kitchen: rest.kitchen }
+  Record { said: @said, beats: rest.beats, kitchen: rest.kitchen }
 }
 
 // Nobody reacts to words that haven't reached them. If two calls differ only in words that are

@@ -1,5 +1,5 @@
 // One evening from Kit's side: each command, what it costs in minutes, and what's heard meanwhile.
-import ./call { Call }
+import ./call { Call, call_ends }
 import ./command { Command }
 import ./evening { Evening }
 import ./family { Relative }
@@ -11,9 +11,6 @@ import ./story/epilogue
 import ./story/telling
 import ./transcript
 import ./words { Saying, Words, plain_words, wording }
-
-// The call ends when Mars hears the light go off.
-const call_ends = evening.lights_out + delay
 
 // One try for each quiet moment. With no limit, repeating a saying all evening would beat aiming
 // it.
@@ -39,6 +36,9 @@ pub fn Game.is_over(self) -> Bool { @has_quit or @call.now() >= call_ends }
 
 pub fn Game.play(edit self, command: Command) -> Page {
   require not @is_over()
+
+  // A command can't start a second call, and listen ahead on that.
+  claim never uses Call.new
 
   // No command takes anything back.
   claim @call.said.starts_with(old @call.said)
@@ -122,7 +122,9 @@ fn Game.add_prompt(self, edit page: Page) {
 }
 
 fn Game.add_ending(self, edit page: Page) {
-  record = (copy @call).hang_up()
+  proved require @call.now() >= call_ends
+
+  record = @call.hang_up()
   page.tell("The line goes quiet. It has been quiet for twenty minutes.")
   page.tell("THE EVENING AS YOU HEARD IT")
   transcript.add_as_you_heard(edit page, record)
