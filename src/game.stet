@@ -6,7 +6,7 @@ import ./family { Relative }
 import ./habitat { Chore, Habitat, Keepsake }
 import ./minutes { delay, on_clock }
 import ./notebook
-import ./page { Page }
+import ./page { Page, Paragraph }
 import ./story/epilogue
 import ./story/telling
 import ./transcript
@@ -19,6 +19,8 @@ const tries_per_saying = 3
 const million_km_per_minute = 18
 
 pub type Game { call: Call, home: Habitat, has_quit: Bool = false }
+  // You play from 17:20 to 22:00.
+  claim 20 <= @call.said.size <= 300
 
 pub fn Game.start(number: evening.Number) -> (Game, Page) {
   game = Game { call: Call(Evening(number)), home: Habitat() }
@@ -52,6 +54,9 @@ pub fn Game.play(edit self, command: Command) -> Page {
   // Nothing is sent unless the player says it.
   claim if command is not :say(_) { is_silent_since(old @call, @call) }
 
+  // Unless you sleep through it, the page has everything that reached Mars meanwhile.
+  claim if command is not :sleep { shows_news(result.paragraphs, @call, old @call.now()) }
+
   var page = Page {}
   match command {
     :look => @home.look(edit page)
@@ -61,7 +66,11 @@ pub fn Game.play(edit self, command: Command) -> Page {
     :list_sayings => @add_sayings(edit page)
     :say(typed) => @say(typed, edit page)
     :recall => page.tell(@why_no_recall())
-    :listen => while page.paragraphs.is_empty() and not @is_over() { @spend(1, edit page) }
+    :listen => while page.paragraphs.is_empty() and not @is_over() {
+      invariant shows_news(page.paragraphs, @call, old @call.now())
+
+      @spend(1, edit page)
+    }
     :wait(length) => @spend(length, edit page)
     :wait_until(minute) if minute > @call.now() => @spend(minute - @call.now(), edit page)
     :wait_until(_) => page.tell("It's {on_clock(@call.now())} already.")
@@ -77,6 +86,7 @@ pub fn Game.play(edit self, command: Command) -> Page {
     :unclear(advice) => page.tell(advice)
   }
 
+  prove if command is not :sleep { shows_news(page.paragraphs, @call, old @call.now()) }
   if @call.now() >= call_ends { @add_ending(edit page) }
   if not @is_over() { @add_prompt(edit page) }
   page
@@ -90,7 +100,15 @@ spec fn is_silent_since(before: Call, after: Call) -> Bool {
   every minute in before.said.size..after.said.size { after.said[minute] is none }
 }
 
+spec fn shows_news(page: [Paragraph], call: Call, since: Int) -> Bool {
+  every minute in max(since - 19, 0)..call.said.size - 19 {
+    call.heard(minute) is some(beat) and transcript.shows(page, minute, beat)
+  }
+}
+
 fn Game.work(edit self, chore: Chore, edit page: Page) {
+  claim shows_news(page.paragraphs, @call, old @call.now())
+
   if @home.refusal(chore) is some(reason) { return page.tell(reason) }
   @spend(habitat.minutes_for(chore), edit page)
   @home.work(chore, edit page)
@@ -98,7 +116,13 @@ fn Game.work(edit self, chore: Chore, edit page: Page) {
 
 // Lets the minutes go by on both planets, or as many as the call has left.
 fn Game.spend(edit self, length: Int, edit page: Page) {
+  claim page.paragraphs.starts_with(old page.paragraphs)
+  claim shows_news(page.paragraphs, @call, old @call.now())
+
   for _ in 0..min(length, call_ends - @call.now()) {
+    invariant page.paragraphs.starts_with(old page.paragraphs)
+    invariant shows_news(page.paragraphs, @call, old @call.now())
+
     @call.pass_minute(none)
     @add_news(edit page)
   }
@@ -123,6 +147,7 @@ fn Game.add_prompt(self, edit page: Page) {
 
 fn Game.add_ending(self, edit page: Page) {
   proved require @call.now() >= call_ends
+  claim page.paragraphs.starts_with(old page.paragraphs)
 
   record = @call.hang_up()
   page.tell("The line goes quiet. It has been quiet for twenty minutes.")
@@ -144,6 +169,9 @@ fn Game.add_sayings(self, edit page: Page) {
 }
 
 fn Game.say(edit self, typed: Str, edit page: Page) {
+  require not @is_over()
+  claim shows_news(page.paragraphs, @call, old @call.now())
+
   if plain_words(typed).is_empty() or typed.to_int() is not none { return @add_sayings(edit page) }
   spoken = understand(typed)
   if spoken is :saying(saying) and @refusal(saying) is some(reason) { return page.tell(reason) }
