@@ -1,0 +1,172 @@
+// What's printed during play, checked against the ending's two evenings.
+//
+// These tests read nothing but the pages, so they'd notice a page that shows too little, too much
+// or too soon, wherever it got its lines from.
+import ./command
+import ./evening
+import ./game { Game }
+import ./minutes
+import ./page { Page, Paragraph }
+
+// A page, and the time on Mars once it's printed.
+data Turn { paragraphs: List<Paragraph>, now: Int }
+
+// A line that has a time in its margin.
+data Timed { minute: Int, text: Text }
+
+data Playthrough { turns: List<Turn>, yours: List<Timed>, theirs: List<Timed> }
+
+const goodbye = "The line goes quiet. It has been quiet for twenty minutes."
+
+fn as_timed(paragraph: Paragraph) -> Timed? {
+  minute = try minutes.from_clock(paragraph.margin.trim_chars(">").trim())
+  Timed { minute, text: paragraph.text }
+}
+
+fn position(page: Page, text: Str) -> Size {
+  page.paragraphs.find_where(paragraph => paragraph.text == text) else panic("no {text}")
+}
+
+fn clock_at(text: Str) -> Int {
+  minutes.from_clock(text[..5]) else panic("no time in {text}")
+}
+
+fn turn_of(page: Page) -> Turn {
+  prompt = page.paragraphs.last()?.text.strip_prefix("[It's ") else panic("no prompt")
+  Turn { paragraphs: page.paragraphs, now: clock_at(prompt) }
+}
+
+// Types the lines, and then stays awake to the end.
+fn play_through(number: evening.Number, typed: [Text]) -> Playthrough {
+  (new_game, opening) = Game.start(number)
+  var game = new_game, page = opening, turns = List<Turn>()
+  while not game.is_over() {
+    turns.push(turn_of(page))
+    page = game.play(command.parse(typed.get(turns.size - 1) else "wait 300"))
+  }
+
+  turns.push(Turn { paragraphs: page.paragraphs[..position(page, goodbye)], now: 300 })
+  first = position(page, "THE EVENING AS YOU HEARD IT")
+  second = position(page, "THE EVENING AS THEY HEARD IT")
+  Playthrough {
+    turns,
+    yours: page.paragraphs[first..second].filter_map(as_timed),
+    theirs: page.paragraphs[second..].filter_map(as_timed),
+  }
+}
+
+// Rules 1 and 3: a page has exactly the kitchen's lines that became twenty minutes old meanwhile.
+fn Playthrough.expect_news_on_time(self) {
+  var before = 19
+  for turn in @turns {
+    expect turn.paragraphs.filter_map(as_timed)
+      == @theirs.filter(line => before < line.minute + 20 <= turn.now)
+    before = turn.now
+  }
+}
+
+// Rule 1: nor does a page quote a line ahead of its time, in the notes or anywhere else.
+fn Playthrough.expect_nothing_early(self) {
+  var first_spoken = Map<Text, Int>()
+  for line in @theirs.filter(line => not line.text.starts_with("Kit: ")) {
+    words = if line.text.starts_with("(") {
+      line.text.trim_chars(ascii_set("()"))
+    } else {
+      line.text.cut(' ').1 else panic("no speaker")
+    }
+
+    _ = first_spoken.get_or_insert(words, line.minute)
+  }
+
+  for turn in @turns {
+    printed = turn.paragraphs.map(paragraph => paragraph.text).join("\n")
+    for words, minute in first_spoken {
+      if minute + 20 > turn.now {
+        expect (turn.now, printed.find_bytes(words)) == (turn.now, none)
+      }
+    }
+  }
+}
+
+// Rule 7: the first evening is what was printed in play, in the same order, by Kit's clock.
+fn Playthrough.expect_ending_as_heard(self) {
+  var seen = List<Timed>()
+  for turn in @turns {
+    for paragraph in turn.paragraphs {
+      if paragraph.text.strip_prefix("You say: \"") is some(rest) {
+        (words, some(lands)) = rest.cut_text("\" (It will land at ") else panic("no landing time")
+        seen.push(Timed { minute: clock_at(lands) - 20, text: "Kit: {words}" })
+      }
+
+      line = as_timed(paragraph) else continue
+      text = match line.text.strip_prefix("Kit: ") {
+        some(words) => "(Your voice, long after: \"{words}\")"
+        none => line.text
+      }
+
+      seen.push(Timed { minute: line.minute + 20, text })
+    }
+  }
+
+  expect seen == @yours
+}
+
+// Rule 2: each remark lands twenty minutes on, word for word unless the kettle is screaming.
+fn Playthrough.expect_remarks_to_land(self) {
+  boils = @theirs.filter(line => line.text.contains("kettle boils")).map(line => line.minute)
+  landed = @yours.filter(line => line.text.starts_with("Kit: ")).map(sent => {
+    minute = sent.minute + 20
+    if not boils.any(start => start <= minute < start + 3) {
+      return Timed { minute, text: sent.text }
+    }
+
+    Timed { minute, text: "Kit: ...eeeeeeEEEEEE... {sent.text.words().last() else ""}" }
+  })
+
+  expect @theirs.filter(line => line.text.starts_with("Kit: ")) == landed
+}
+
+fn check_pages(number: evening.Number, typed: [Text]) {
+  played = play_through(number, typed)
+  played.expect_news_on_time()
+  played.expect_nothing_early()
+  played.expect_ending_as_heard()
+  played.expect_remarks_to_land()
+}
+
+table Move        | typed: Str {
+  keep            | "say keep"
+  sell            | "say sell"
+  tin             | "say tin"
+  own_words       | "say Thank you, all of you"
+  list_sayings    | "say"
+  recall          | "recall"
+  notes           | "notes"
+  look            | "look"
+  examine         | "look at card"
+  help            | "help"
+  nonsense        | "dance"
+  listen          | "listen"
+  wait_a_little   | "wait 1"
+  wait_a_while    | "wait 19"
+  wait_for_a_time | "wait until 21:35"
+  go_bunk         | "go bunk"
+  go_greenhouse   | "go greenhouse"
+  unpack          | "unpack"
+  tend            | "tend"
+}
+
+test "however you play, the pages show each line on time, and the ending agrees with them" (
+  number: evening.Number,
+  moves: List<Move>,
+) {
+  check_pages(number, moves.map(move => copy move.typed))
+}
+
+// Generated plays are short, and the kitchen is silent in most minutes.
+test "so they do if you speak and give one other command, by turns, all evening" {
+  other = each(Move.all.filter(move => move is not :wait_for_a_time))
+  var typed: List<Text> = ["go bunk", "unpack"]
+  for _ in 0..280 { typed.append(["say keep", other.typed]) }
+  check_pages(3, typed)
+}
