@@ -1,5 +1,5 @@
 // One evening from Kit's side: each command, what it costs in minutes, and what's heard meanwhile.
-import ./call { Call, call_ends }
+import ./call { Call, Record, call_ends }
 import ./command { Command }
 import ./evening { Evening }
 import ./family { Relative }
@@ -57,6 +57,11 @@ pub fn Game.play(edit self, command: Command) -> Page {
   // Unless you sleep through it, the page has everything that reached Mars meanwhile.
   claim if command is not :sleep { shows_news(result.paragraphs, @call, old @call.now()) }
 
+  // The page that reaches ten o'clock has the ending.
+  claim if @call.now() == 300 {
+    shows_ending(result.paragraphs, @call.hang_up(), @home.tendings)
+  }
+
   var page = Page {}
   match command {
     :look => @home.look(edit page)
@@ -106,6 +111,14 @@ spec fn shows_news(page: [Paragraph], call: Call, since: Int) -> Bool {
   }
 }
 
+spec fn shows_ending(page: [Paragraph], record: Record, tendings: Size) -> Bool {
+  every minute in 20..=300 { transcript.shows_on_mars(page, minute, record) }
+    and every minute, beat in record.beats { transcript.shows(page, minute, beat) }
+    and every text in epilogue.paragraphs(record.kitchen, tendings) {
+      page.has(Paragraph { margin: "", text })
+    }
+}
+
 fn Game.work(edit self, chore: Chore, edit page: Page) {
   claim shows_news(page.paragraphs, @call, old @call.now())
 
@@ -148,6 +161,7 @@ fn Game.add_prompt(self, edit page: Page) {
 fn Game.add_ending(self, edit page: Page) {
   proved require @call.now() >= call_ends
   claim page.paragraphs.starts_with(old page.paragraphs)
+  claim shows_ending(page.paragraphs, @call.hang_up(), @home.tendings)
 
   record = @call.hang_up()
   page.tell("The line goes quiet. It has been quiet for twenty minutes.")
@@ -156,7 +170,7 @@ fn Game.add_ending(self, edit page: Page) {
   page.tell("THE EVENING AS THEY HEARD IT")
   transcript.add_as_they_heard(edit page, record)
   page.tell("AFTERWARDS")
-  for text in epilogue.paragraphs(record.kitchen, @home.tendings) { page.tell(text) }
+  page.tell_each(epilogue.paragraphs(record.kitchen, @home.tendings))
 }
 
 fn Game.add_sayings(self, edit page: Page) {

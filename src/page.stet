@@ -22,6 +22,18 @@ pub fn Page.tell(edit self, text: Str) {
   @gap()
 }
 
+pub fn Page.tell_each(edit self, texts: [Text]) {
+  claim @paragraphs.starts_with(old @paragraphs)
+  claim every text in texts { @paragraphs.has(Paragraph { margin: "", text }) }
+
+  for at, text in texts {
+    invariant @paragraphs.starts_with(old @paragraphs)
+    invariant every told in texts[..at] { @paragraphs.has(Paragraph { margin: "", text: told }) }
+
+    @tell(text)
+  }
+}
+
 pub fn Page.text(self) -> Text {
   var text = ""
   for paragraph in @paragraphs {

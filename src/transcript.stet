@@ -52,19 +52,42 @@ pub spec fn shows(page: [Paragraph], minute: Size, beat: Beat) -> Bool {
 // By Kit's clock. Each remark follows what it was meant to answer, and comes back later as an echo.
 pub fn add_as_you_heard(edit page: Page, record: Record) {
   claim page.paragraphs.starts_with(old page.paragraphs)
+  claim every minute in 20..=record.said.size { shows_on_mars(page.paragraphs, minute, record) }
 
-  for minute in delay..=record.said.size {
-    beat = record.beats[minute - delay]
-    add_lines(edit page, minute, beat.talk)
-    if beat.arrival is some(arrival) {
-      page.paragraphs.push(echo(minute, arrival.heard_as))
-      add_lines(edit page, minute, arrival.reply)
-    }
+  for minute in delay..record.said.size + 1 {
+    invariant page.paragraphs.starts_with(old page.paragraphs)
+    invariant every earlier in 20..minute { shows_on_mars(page.paragraphs, earlier, record) }
 
-    if record.said.get(minute) is some(some(spoken)) {
-      page.paragraphs.push(timed_words(minute, spoken.text()))
-    }
+    add_minute_on_mars(edit page, minute, record)
   }
+}
+
+fn add_minute_on_mars(edit page: Page, minute: Size, record: Record) {
+  claim page.paragraphs.starts_with(old page.paragraphs)
+  claim shows_on_mars(page.paragraphs, minute, record)
+
+  beat = record.beats[minute - delay]
+  add_lines(edit page, minute, beat.talk)
+  if beat.arrival is some(arrival) {
+    page.paragraphs.push(echo(minute, arrival.heard_as))
+    add_lines(edit page, minute, arrival.reply)
+  }
+
+  if record.said.get(minute) is some(some(spoken)) {
+    page.paragraphs.push(timed_words(minute, spoken.text()))
+  }
+}
+
+// Whether the page has all that Kit heard and said in this minute.
+pub spec fn shows_on_mars(page: [Paragraph], minute: Size, record: Record) -> Bool {
+  beat = record.beats.get(minute - 20) else return false
+  has_lines(page, minute, beat.talk)
+    and if beat.arrival is some(arrival) {
+      page.has(echo(minute, arrival.heard_as)) and has_lines(page, minute, arrival.reply)
+    }
+    and if record.said.get(minute) is some(some(spoken)) {
+      page.has(timed_words(minute, spoken.text()))
+    }
 }
 
 // By the kitchen's clock, and including what landed too late for Kit to hear about.
