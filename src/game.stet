@@ -22,6 +22,15 @@ pub type Game { call: Call, home: Habitat, has_quit: Bool = false }
   // You play from 17:20 to 22:00.
   claim 20 <= @call.said.size <= 300
 
+  // A saying that can mend a quarrel is never sent more than three times.
+  claim every saying: Saying {
+    saying.answers is none or times_said(@call.said, saying) <= 3
+  }
+
+spec fn times_said(said: [Words?], saying: Saying) -> Int {
+  said.count(spoken => spoken == :saying(saying))
+}
+
 pub fn Game.start(number: evening.Number) -> (Game, Page) {
   game = Game { call: Call(Evening(number)), home: Habitat() }
   var page = Page {}
@@ -51,6 +60,19 @@ pub fn Game.play(edit self, command: Command) -> Page {
     has_run_for(old @call, @call, habitat.minutes_for(chore))
   }
 
+  claim if command is :wait_until(minute) {
+    has_run_for(old @call, @call, max(minute - old @call.now(), 0))
+  }
+
+  claim if command is :sleep { @call.now() == 300 }
+  claim if command is :listen { @call.now() > old @call.now() }
+
+  // Looking, notes and refused chores take no time.
+  claim if is_free(command, old @home) { @call.said == old @call.said }
+
+  // What the player says is sent once, at once, and takes a minute, unless it's refused.
+  claim if command is :say(typed) { sends(typed, old @home, old @call.said, @call.said) }
+
   // Nothing is sent unless the player says it.
   claim if command is not :say(_) { is_silent_since(old @call, @call) }
 
@@ -72,6 +94,8 @@ pub fn Game.play(edit self, command: Command) -> Page {
     :say(typed) => @say(typed, edit page)
     :recall => page.tell(@why_no_recall())
     :listen => while page.paragraphs.is_empty() and not @is_over() {
+      invariant is_silent_since(old @call, @call)
+      invariant page.paragraphs.is_empty() or @call.now() > old @call.now()
       invariant shows_news(page.paragraphs, @call, old @call.now())
 
       @spend(1, edit page)
@@ -81,7 +105,11 @@ pub fn Game.play(edit self, command: Command) -> Page {
     :wait_until(_) => page.tell("It's {on_clock(@call.now())} already.")
     :sleep => {
       page.tell("You doze with the earpiece in, and the evening washes over you.")
-      while not @is_over() { @call.pass_minute(none) }
+      while not @is_over() {
+        invariant is_silent_since(old @call, @call)
+
+        @call.pass_minute(none)
+      }
     }
     :help => telling.add_help(edit page)
     :quit => {
@@ -99,6 +127,26 @@ pub fn Game.play(edit self, command: Command) -> Page {
 
 spec fn has_run_for(before: Call, after: Call, length: Int) -> Bool {
   after.said.size == min(before.said.size + length, call_ends)
+}
+
+spec fn is_free(command: Command, home: Habitat) -> Bool {
+  match command {
+    :look | :examine(_) | :notes | :list_sayings | :recall | :help | :quit | :unclear(_) => true
+    :chore(chore) => home.refusal(chore) is not none
+    :say(_) | :listen | :wait(_) | :wait_until(_) | :sleep => false
+  }
+}
+
+spec fn sends(typed: Str, home: Habitat, before: [Words?], after: [Words?]) -> Bool {
+  if is_wordless(typed) { return after == before }
+  spoken = understand(typed)
+  is_allowed = if spoken is :saying(saying) {
+    home.sayings().has(saying) and (saying.answers is none or times_said(before, saying) < 3)
+  } else {
+    true
+  }
+
+  if is_allowed { after == before + [some(spoken)] } else { after == before }
 }
 
 spec fn is_silent_since(before: Call, after: Call) -> Bool {
@@ -129,6 +177,8 @@ fn Game.work(edit self, chore: Chore, edit page: Page) {
 
 // Lets the minutes go by on both planets, or as many as the call has left.
 fn Game.spend(edit self, length: Int, edit page: Page) {
+  claim has_run_for(old @call, @call, max(length, 0))
+  claim is_silent_since(old @call, @call)
   claim page.paragraphs.starts_with(old page.paragraphs)
   claim shows_news(page.paragraphs, @call, old @call.now())
 
@@ -185,14 +235,18 @@ fn Game.add_sayings(self, edit page: Page) {
 fn Game.say(edit self, typed: Str, edit page: Page) {
   require not @is_over()
   claim shows_news(page.paragraphs, @call, old @call.now())
+  claim sends(typed, @home, old @call.said, @call.said)
 
-  if plain_words(typed).is_empty() or typed.to_int() is not none { return @add_sayings(edit page) }
+  if is_wordless(typed) { return @add_sayings(edit page) }
   spoken = understand(typed)
   if spoken is :saying(saying) and @refusal(saying) is some(reason) { return page.tell(reason) }
   page.tell("You say: \"{spoken.text()}\" (It will land at {on_clock(@call.now() + delay)}.)")
   @call.pass_minute(spoken)
   @add_news(edit page)
 }
+
+// A number alone is taken for a try at picking from the list of sayings.
+fn is_wordless(typed: Str) -> Bool { plain_words(typed).is_empty() or typed.to_int() is not none }
 
 fn Game.refusal(self, saying: Saying) -> Text? {
   if not @home.sayings().has(saying) { return "You haven't found the words for that yet." }

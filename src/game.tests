@@ -217,3 +217,35 @@ test "however you play, the two evenings hold the same lines, twenty minutes apa
   expect sent == theirs.filter(((_, text)) => text.starts_with("Kit:")).map(((at, _)) => at)
   expect sent.size == game.call.said.count(spoken => spoken is not none)
 }
+
+test "each saying is understood by its name and by its wording" {
+  saying = each(Saying.all)
+  expect understand(each(copy saying.name, copy wording(saying))) == :saying(saying)
+}
+
+test "each keepsake's title stands for its saying" {
+  (title, name) = each(
+    ("sandwich tin", "tin"),
+    ("unsent letter", "letter"),
+    ("parking stubs", "stubs"),
+    ("stopwatch", "stopwatch"),
+    ("crayon rubbing", "rubbing"),
+    ("Pip's drawing", "drawing"),
+    ("seed label", "label"),
+  )
+
+  expect understand("the {title}") is :saying(saying) and saying.name == name
+}
+
+test "words of your own are sent whole, as you typed them" {
+  remark = each(
+    "Grüße, \"Mum\", and the tin to Davy",
+    "I'm sorry. That was my fault. Mostly.",
+    "42 beans",
+    "on and ".repeat(2000) + "on",
+  )
+
+  var game = first_evening()
+  _ = game.enter("say {remark}")
+  expect game.call.said[20] == :own(remark)
+}
