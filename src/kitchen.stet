@@ -51,6 +51,18 @@ pub fn Kitchen.live(edit self, minute: Size, arriving: Words?) -> Beat {
   // Every "keep" or "let it go" that's heard while the house is the subject becomes Kit's vote.
   claim @vote == (vote_cast(@tonight, minute, arriving) else old @vote)
 
+  // Words that can be heard get a reply that was written for the timetable's present subject.
+  claim if result.arrival is some(arrival)
+      and @tonight.scene_at(minute) is some(scene)
+      and not @tonight.is_whistling(minute) {
+    arrival.heard_as == arrival.words.text() and is_reply_on(scene.subject, old self, arrival)
+  }
+
+  // At bedtime, the family gives its verdict on the vote and the quarrels as they stand.
+  claim if minute == 280 {
+    result.talk.ends_with(peace.verdict((old self).is_at_peace(), old @vote))
+  }
+
   var own_talk = @habit_lines(minute)
   if @tonight.scene_at(minute) is some(scene) { own_talk.append(@talk_lines(scene, minute)) }
   if minute == evening.lights_out { own_talk.append(peace.verdict(@is_at_peace(), @vote)) }
@@ -81,6 +93,30 @@ pub spec fn vote_cast(tonight: Evening, minute: Int, arriving: Words?) -> Vote? 
     some(:keep) => :keep
     some(:let_go) => :sell
     else => none
+  }
+}
+
+spec fn is_reply_on(subject: Subject, before: Kitchen, arrival: Arrival) -> Bool {
+  line = arrival.reply.first() else return false
+  understood = arrival.words.gist()
+  is_repeat = before.answered.has((subject, understood))
+  match (subject, understood) {
+    (:house(_), _) if is_repeat => line == replies.on_repetition("house")
+    (:house(_), some(gist)) => line == replies.on_house(gist)
+    (:house(_), none) => line == replies.on_something_unclear("house")
+    (:trifle(trifle), _) if is_repeat => line == replies.on_repetition(trifle.name)
+    (:trifle(trifle), some(gist)) => line == replies.on_trifle(trifle, gist)
+    (:trifle(trifle), none) => line == replies.on_something_unclear(trifle.name)
+    (:quiet(who, _), _) if before.mended.has(who) => line == peace.reassurance(who)
+    (:quiet(who, _), _) => {
+      grievance = before.tonight.grievances[Int(who)]
+      is_answer = arrival.words is :saying(saying) and saying.answers == grievance
+      if is_answer {
+        arrival.reply == peace.mending(grievance)
+      } else {
+        line == replies.in_quiet(who, understood)
+      }
+    }
   }
 }
 

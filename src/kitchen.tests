@@ -171,3 +171,75 @@ test "a vote counts in every talk about the house, unless the kettle drowns it" 
 
   expect talks_voted_in.size == 5 and drowned_votes > 0
 }
+
+// The subject of a line that somebody speaks, looked up in the scripts and not in the timetable.
+fn subjects_by_line(tonight: Evening) -> Map<Text, Subject> {
+  var subjects = Map<Text, Subject>()
+  for topic in evening.HouseTalk.all {
+    for line in talk.about_house(topic, tonight) { subjects[line.words] = :house(topic) }
+  }
+
+  for trifle in Trifle.all {
+    for line in talk.about_trifle(trifle) { subjects[line.words] = :trifle(trifle) }
+  }
+
+  for grievance in tonight.grievances {
+    for round in 0..3 {
+      subjects[habits.confession(grievance, round).words] = :quiet(grievance.holder, round)
+    }
+  }
+
+  subjects
+}
+
+// What somebody who was only listening would say is going on.
+data Ear {
+  subject: Subject? = none,
+  quiet: Set<Relative> = Set(),
+  is_whistling: Bool = false,
+  is_davy_out: Bool = false,
+}
+
+fn Ear.hear(edit self, line: Line, subjects: Map<Text, Subject>) {
+  if line.speaker is not :room {
+    @subject = subjects.get(line.words)
+    return
+  }
+
+  for (relative, begins, ends) in [
+    (Relative.mum, "to shell the peas", "The last pod"),
+    (Relative.davy, "dry Bishop's paws", "hangs up the dog's towel"),
+    (Relative.ros, "cup of tea", "rinses her cup"),
+  ] {
+    if line.words.contains(begins) { @quiet.add(relative) }
+    if line.words.contains(ends) { @quiet.retain(other => other != relative) }
+  }
+
+  if line.words.contains("kettle boils") { @is_whistling = true }
+  if line.words.contains("kettle stops") { @is_whistling = false }
+  if line.words.contains("takes Bishop for a walk") { @is_davy_out = true }
+  if line.words.contains("Davy is back") { @is_davy_out = false }
+}
+
+// The claims go by the timetable, and the player goes by what's said. This ties the two together.
+test "in every minute of every evening, the timetable agrees with what can be heard" {
+  set_time_limit(300s)
+  for number in 1..=evening.count {
+    tonight = Evening(number)
+    subjects = subjects_by_line(tonight)
+    var kitchen = Kitchen(tonight), ear = Ear {}
+    for minute in 0..320 {
+      for line in kitchen.live(minute, none).talk { ear.hear(line, subjects) }
+
+      subject = tonight.scene_at(minute)?.subject
+      timetabled = Ear {
+        subject,
+        quiet: if subject is some(:quiet(relative, _)) { Set.of([relative]) } else { Set() },
+        is_whistling: tonight.is_whistling(minute),
+        is_davy_out: tonight.is_davy_out(minute),
+      }
+
+      expect (number, minute, ear) == (number, minute, timetabled)
+    }
+  }
+}
