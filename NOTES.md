@@ -33,7 +33,8 @@ These give some of the puzzle away.
 - Only a keepsake's saying can mend a quarrel. Each of those six can be sent three times, so that
   repeating one can't stand in for aiming it. Wasting all three can put that evening's peace out of reach.
 - Words of your own are understood by their first telling word, such as keep, sell, sorry, thanks or
-  love, and "don't sell" means keep. They can vote, and cause happy accidents.
+  love. A "not", "never", "cannot", "don't", "wouldn't" or the like, earlier in the same clause,
+  turns keep and sell round, but a "no" doesn't. They can vote, and cause happy accidents.
 - You hear the kitchen, and can speak, from every room. Looking, notes and refused commands take no time.
 - A chore that's begun in the call's last minutes is finished, but the call still ends at 22:00.
 - `quit`, or the end of input, leaves at once with no ending. Nothing is saved.

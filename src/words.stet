@@ -77,10 +77,7 @@ fn guess_gist(text: Str) -> Gist? {
   for clause in text.split_in(clause_ends) {
     var is_negated = false, has_let = false
     for word in plain_words(clause) {
-      if word is "dont" | "not" | "never" | "cant" | "wont" | "mustnt" | "shouldnt" {
-        is_negated = true
-      }
-
+      if is_negation(word) { is_negated = true }
       if word == "let" { has_let = true }
       is_letting_go = has_let and word == "go"
       gist = (if is_letting_go { Gist.let_go } else { gist_of_word(word) }) else continue
@@ -92,6 +89,12 @@ fn guess_gist(text: Str) -> Gist? {
 }
 
 const clause_ends = ascii_set(".,;:!?")
+
+// "No" is left out, since "no keep it" would then be a vote to sell.
+fn is_negation(word: Str) -> Bool {
+  word is "not" | "never" | "cannot" | "dont" | "cant" | "wont"
+    or word is "mustnt" | "shouldnt" | "wouldnt" | "couldnt"
+}
 
 table opposite(gist: Gist) -> Gist? {
   :keep   => :let_go
@@ -115,4 +118,29 @@ test guess_gist {
 test "each grievance has one answer" {
   grievance = each(Grievance.all)
   expect Saying.all.count(saying => saying.answers == grievance) == 1
+}
+
+test "a refusal to sell is never taken for a vote to sell, nor the other way round" {
+  refusal = each(
+    "do not",
+    "don't",
+    "never",
+    "cannot",
+    "can't",
+    "won't",
+    "mustn't",
+    "shouldn't",
+    "wouldn't",
+    "couldn't",
+  )
+
+  expect guess_gist("We {refusal} sell the house") == :keep
+  expect guess_gist("I {refusal} let it go") == :keep
+  expect guess_gist("We {refusal} keep it") == :let_go
+}
+
+test "of the sayings, only keep and sell can be taken for a vote" {
+  saying = each(Saying.all)
+  expect (Words.saying(saying).gist() == :keep) == (saying is :keep)
+  expect (Words.saying(saying).gist() == :let_go) == (saying is :sell)
 }
