@@ -289,6 +289,6 @@ fn Game.why_no_recall(self) -> Text {
     else return "You haven't said anything yet. It's the only way to have nothing to take back."
 
   age = @call.now() - sent
-  if age > delay { return "They've heard it. It's part of the family now." }
+  if age >= delay { return "They've heard it. It's part of the family now." }
   "It's {age * million_km_per_minute} million kilometres away, and nothing can catch it up."
 }

@@ -64,6 +64,14 @@ test "nothing can be recalled" {
   expect game.enter("recall").contains("They've heard it.")
 }
 
+test "the notes and recall agree on the minute when words land" {
+  var game = first_evening()
+  expect game.enter("say keep; wait until 17:39; notes").contains("On its way, to land at 17:40")
+  expect game.enter("recall").contains("342 million kilometres away")
+  expect not game.enter("wait 1; notes").contains("On its way")
+  expect game.enter("recall").contains("They've heard it.")
+}
+
 test "the kitchen is heard while you work" {
   var game = first_evening()
   expect game.enter("tend").contains("17:03 Davy: There's an offer")
