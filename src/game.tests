@@ -184,6 +184,34 @@ test "the kitchen's verdict and the epilogue both follow your vote, and whom you
   expect afterwards.ends_with("again with --evening 5.") == not is_peace
 }
 
+test "each happy misunderstanding is remembered once in the epilogue" {
+  (trifle, remark, legacy) = each(
+    (evening.Trifle.mustard, "keep", "The mustard is dusted weekly"),
+    (evening.Trifle.tooth, "sell", "each planet's tooth fairy"),
+    (evening.Trifle.spider, "It's yours", "Commander Knees lives"),
+    (evening.Trifle.moustache, "miss", "The moustache, with your blessing"),
+    (evening.Trifle.smell, "sorry", "your science project"),
+    (evening.Trifle.gnome, "keep", "The gnome is moved"),
+    (evening.Trifle.recorder, "miss", "second oboe"),
+    (evening.Trifle.marrow, "Thank you", "Mr Pruitt is asked in"),
+  )
+
+  for number in 1..=10 {
+    scene =
+      Evening(number).scenes.first_where(scene => scene.subject == :trifle(trifle)) else continue
+    twice = "wait until {on_clock(scene.start - 20)}; say {remark}; say {remark}"
+    var game = Game.start(number).0
+    ending = game.enter("{twice}; sleep")
+    expect between(ending, "AFTERWARDS", "THE END").count(legacy) == 1
+
+    // None of these was about the house, so none was a vote.
+    expect ending.contains("AFTERWARDS The offer lapses.")
+    return
+  }
+
+  panic("none of these evenings has the {trifle.name}")
+}
+
 test "quitting skips the ending" { expect not first_evening().enter("quit").contains("THE END") }
 
 // The timed lines of a page, from one heading to the next, with their minutes.

@@ -31,3 +31,14 @@ test "an evening can be played again by its number" with scenarios {
     expect run_command("--evening 1000").exit_code == 2
   })
 }
+
+test "every page is printed whole and in order, and nothing after the ending" with scenarios {
+  typed = ["say keep", "go bunk", "unpack", "notes", "wait 45", "recall", "say tin", "wait 300"]
+  (new_game, opening) = Game.start(7)
+  var session = new_game, pages: List<Text> = [opening.text()]
+  for line in typed { pages.push(session.play(command.parse(line)).text()) }
+
+  with_game(() => {
+    expect run_command("-e 7", input: "{typed.join("\n")}\nlook\n").stdout == pages.join("\n")
+  })
+}

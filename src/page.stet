@@ -59,3 +59,20 @@ test "a long paragraph hangs from its margin, and gaps don't pile up" {
   page.add("17:00  ", "mustard ".repeat(10))
   expect page.text() == "Peas.\n\n17:00  {"mustard ".repeat(8)}mustard\n       mustard\n"
 }
+
+test "wrapping loses no word, and keeps their order" (paragraphs: List<List<u8>>) {
+  var page = Page {}, expected = List<Text>()
+  for lengths in paragraphs {
+    words = lengths.map(length => "{"é".repeat(Int(length) % 90)}{length}")
+    if words.is_empty() {
+      page.gap()
+      continue
+    }
+
+    page.add("17:00  ", words.join(" "))
+    expected.push("17:00")
+    expected.extend(words)
+  }
+
+  expect page.text().words().map(word => copy word) == expected
+}
