@@ -117,6 +117,42 @@ test "the notes hold only what you've found and heard" {
   expect not game.enter("wait until 18:09; notes").contains("On its way")
 }
 
+test "the notes keep every sign of a habit that you've heard, under the right name" {
+  var game = Game.start(5).0
+  _ = game.enter("go bunk; unpack; go store; unpack; go cupola; unpack; wait until 21:59")
+  notes = game.enter("notes")
+  ending = between(game.enter("sleep"), "AS THEY HEARD IT", "AFTERWARDS")
+  for (heading, next, sign) in [
+    ("MUM Said", "DAVY Said", " (Mum tips a trug"),
+    ("DAVY Said", "AUNT ROS Said", " (Bishop the dog drops"),
+    ("AUNT ROS Said", "[It's", " (Aunt Ros puts the kettle"),
+  ] {
+    times = ending.split_text(sign).list()[..3].map(before => copy before.last_bytes(5))
+    expect between(notes, heading, next).trim().ends_with("Began: {times.join(", ")}")
+  }
+}
+
+// The kitchen's tests hold it to these same figures.
+test "Dad's cards give the true timings" {
+  var game = first_evening()
+  cards = game.enter("go bunk; unpack; go store; unpack; go cupola; unpack; look at cards")
+  for timing in [
+    "soak: 45 min later",
+    "anything for the next 10.",
+    "walks 20 min. Home 50 min after",
+    "drying paws (10 min)",
+    "48 min later she has her tea, and is human for 10.",
+    "nothing in the 3 before that",
+  ] {
+    expect cards.contains(timing)
+  }
+}
+
+test "a chore that's begun in the last minute is finished before the ending" {
+  page = first_evening().enter("go bunk; wait until 21:59; unpack")
+  expect between(page, "Now you can SAY TIN", "The line goes quiet").contains("I crept out")
+}
+
 // The text from one heading to the next.
 fn between(text: Str, first: Str, second: Str) -> Text {
   (_, some(rest)) = text.cut_text(first) else panic("no {first}")

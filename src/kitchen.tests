@@ -1,3 +1,4 @@
+import ./family { Grievance }
 import ./words { Saying }
 
 // An evening with no word from Mars, as each line with its minute.
@@ -129,6 +130,41 @@ test "a plain sorry isn't enough, and nor is the answer to another evening's gri
   expect kitchen.answer(peas + 1, right).starts_with("(The peas stop.)")
   expect kitchen.answer(peas + 2, right).contains("I've got it safe")
   expect kitchen.mended == [Relative.mum]
+}
+
+test "each grievance has a mending of its own, and isn't confessed again afterwards" {
+  (grievance, saying, forgiveness) = each(
+    (Grievance.funeral, Saying.letter, "He said his goodbye twenty minutes early"),
+    (Grievance.goodbye, Saying.tin, "I heard you on the stairs"),
+    (Grievance.hospital, Saying.stubs, "It wasn't only driving."),
+    (Grievance.stopwatch, Saying.stopwatch, "Keep it wound."),
+    (Grievance.birthplace, Saying.rubbing, "I want the door frame"),
+    (Grievance.beans, Saying.label, "My bean. On Mars."),
+  )
+
+  tonight = [1, 2, 3, 4, 5, 6, 7, 8]
+      .map(number => Evening(number))
+      .first_where(other => other.grievances.has(grievance))
+    else panic("nobody holds it")
+
+  var kitchen = Kitchen(tonight)
+  for scene in tonight.scenes {
+    :quiet(who, round) = scene.subject else continue
+    if who != grievance.holder { continue }
+    heard = kitchen.live(scene.start, none).talk
+    expect heard.has(habits.confession(grievance, round)) == (round == 0)
+    expect heard.has(peace.contentment(who, round)) == (round > 0)
+    expect kitchen.answer(scene.start + 1, :saying(saying)).contains(forgiveness) == (round == 0)
+  }
+}
+
+test "in a quiet moment, it's that relative who answers" {
+  relative = each(Relative.all)
+  expect peace.reassurance(relative).speaker.name == relative.name
+  expect replies.in_quiet(relative, none).speaker.name == relative.name
+  for gist in Gist.all {
+    expect replies.in_quiet(relative, gist).speaker.name == relative.name
+  }
 }
 
 test "only what lands on the house is a vote, and the last one counts" {

@@ -32,6 +32,13 @@ test "an evening can be played again by its number" with scenarios {
   })
 }
 
+test "with no number, the evening is drawn at random" with scenarios {
+  with_game(() => {
+    openings = List.filled_by(8, _ => run_command("").stdout)
+    expect Set.of(openings).size > 1
+  })
+}
+
 test "every page is printed whole and in order, and nothing after the ending" with scenarios {
   typed = ["say keep", "go bunk", "unpack", "notes", "wait 45", "recall", "say tin", "wait 300"]
   (new_game, opening) = Game.start(7)

@@ -33,7 +33,10 @@ fn clock_at(text: Str) -> Int {
 
 fn turn_of(page: Page) -> Turn {
   prompt = page.paragraphs.last()?.text.strip_prefix("[It's ") else panic("no prompt")
-  Turn { paragraphs: page.paragraphs, now: clock_at(prompt) }
+  now = clock_at(prompt)
+  (heard, lands) = (minutes.on_clock(now - 20), minutes.on_clock(now + 20))
+  expect prompt[5..] == ". You're hearing {heard}. Words sent now land at {lands}.]"
+  Turn { paragraphs: page.paragraphs, now }
 }
 
 // Types the lines, and then stays awake to the end.
