@@ -23,24 +23,49 @@ find the right words, and Dad's timings of the family. Then `wait until` the min
 the evening as you heard it and as they did.
 
 ## What's proved
-- In each minute, the kitchen receives exactly what you said twenty minutes before. Words that are
-  still on their way make no difference to what it does.
-- When Mars listens for a minute of the kitchen's, it gets it only once it's twenty minutes old.
-  That the screen shows no more than this before the ending is only tested.
-- Nothing that's been said on either planet is changed or taken back. What's on its way when the
-  call ends still lands, and only `say` sends anything.
-- The two households have always lived the same number of minutes. `wait N` and the chores take
-  their full time, or all that's left of the call. What each command costs is only tested.
-- A quarrel is mended exactly when the words that answer it land in that relative's quiet moment,
-  with the kettle silent, and it stays mended. Your vote changes only by a "keep" or a "let it go"
-  that lands while the house is the subject. That the timetable agrees with what's printed, and how
-  your own words are understood, are only tested.
+- **The delay.** In each minute, the kitchen receives exactly what you said twenty minutes before.
+  Words that are still on their way make no difference to what it does. Mars can hear a minute of
+  the kitchen's only once it's twenty minutes old, and can't open the whole record before 22:00.
+  The compiler also refuses code that copies the call or starts a second one during a command, and
+  code outside the call that runs the kitchen. That no page quotes a line early by some other
+  route, such as straight from the script, is only tested.
+- **What you send.** `say` sends your words once and takes a minute, unless there are none, or it's
+  a saying that you haven't found or have used up. Nothing else sends anything, and a saying that
+  can mend a quarrel goes at most three times. Nothing that's been said on either planet is changed
+  or taken back, and what's on its way when the call ends still lands. Reading what you type, and
+  finding the sayings, are only tested.
+- **Time.** The two households have always lived the same number of minutes, and your clock stays
+  between 17:20 and 22:00. Waits and chores take their full time, or all that's left of the call.
+  Looking, notes and refused commands take none. How long each chore is, and where `listen` stops,
+  are only tested.
+- **Replies.** Words that land before bedtime, with the kettle silent, get the reply that was
+  written for the subject of that minute.
+- **Quarrels.** One is mended exactly when the words that answer it have landed in that relative's
+  quiet moment, with the kettle silent, and it stays mended. The epilogue ends with "You have made
+  peace" exactly when all three are.
+- **The vote.** It's the last "keep" or "let it go" that landed in any talk about the house, with
+  the kettle silent. Mum announces the vote as it stands at bedtime. The epilogue opens with "The
+  house is kept" exactly when the vote is to keep it, and "The house is sold" exactly when it's to
+  sell. How your own words are understood is only tested, and goes by keywords that can be fooled.
+- **The pages.** Each command's page, except that of `sleep`, has every line that reached Mars
+  while it ran. The page that reaches 22:00 has every line of both evenings, and the epilogue.
+  Their order, that each comes once and under the right heading, how a line and its time are
+  written, and the opening page are only tested.
+
+The proofs about replies, quarrels and the vote go by the evening's timetable. That it agrees with
+what the family is heard to say and do is tested, in every minute of all 999 evenings. The proofs
+are about commands that finish: that none crashes is only tested.
 
 ## What's only tested
 - Every evening has a reachable peace. A test player, who reads only what's printed and says each
   thing once, makes peace on all 999 evenings, even after idling for the first hundred minutes.
-- Replies are about the last thing said, habits keep their timings, and Davy is silent while he's out.
-- The ending's two evenings hold the same lines from the family, twenty minutes apart.
+- The prompt, the notes and Dad's cards give true times, habits keep their timings, and Davy is
+  silent while he's out.
+- A page has exactly the kitchen's lines that became twenty minutes old during its command, and
+  quotes no later one. Played without `sleep`, the pages add up to "the evening as you heard it",
+  line for line. The ending's two evenings hold the same lines from the family, twenty minutes apart.
+- The program prints each page whole, and wrapping loses no word.
+- The writing fits its place: who answers in a quiet moment, each mending, and the rest of the epilogue.
 
 ## The code
 src/call.stet keeps the delay, between src/kitchen.stet on Earth and src/game.stet on Mars.
