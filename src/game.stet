@@ -184,7 +184,6 @@ fn Game.spend(edit self, length: Int, edit page: Page) {
 
   for _ in 0..min(length, call_ends - @call.now()) {
     invariant page.paragraphs.starts_with(old page.paragraphs)
-    invariant shows_news(page.paragraphs, @call, old @call.now())
 
     @call.pass_minute(none)
     @add_news(edit page)

@@ -26,12 +26,7 @@ pub fn Page.tell_each(edit self, texts: [Text]) {
   claim @paragraphs.starts_with(old @paragraphs)
   claim every text in texts { @paragraphs.has(Paragraph { margin: "", text }) }
 
-  for at, text in texts {
-    invariant @paragraphs.starts_with(old @paragraphs)
-    invariant every told in texts[..at] { @paragraphs.has(Paragraph { margin: "", text: told }) }
-
-    @tell(text)
-  }
+  for text in texts { @tell(text) }
 }
 
 pub fn Page.text(self) -> Text {

@@ -54,12 +54,7 @@ pub fn add_as_you_heard(edit page: Page, record: Record) {
   claim page.paragraphs.starts_with(old page.paragraphs)
   claim every minute in 20..=record.said.size { shows_on_mars(page.paragraphs, minute, record) }
 
-  for minute in delay..record.said.size + 1 {
-    invariant page.paragraphs.starts_with(old page.paragraphs)
-    invariant every earlier in 20..minute { shows_on_mars(page.paragraphs, earlier, record) }
-
-    add_minute_on_mars(edit page, minute, record)
-  }
+  for minute in delay..=record.said.size { add_minute_on_mars(edit page, minute, record) }
 }
 
 fn add_minute_on_mars(edit page: Page, minute: Size, record: Record) {
