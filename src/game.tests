@@ -321,3 +321,19 @@ test "words of your own are sent whole, as you typed them" {
   _ = game.enter("say {remark}")
   expect game.call.said[20] == :own(remark)
 }
+
+test "the house doesn't go against what you said in your own words" {
+  (remark, outcome) = each(
+    ("No selling", "The house is kept"),
+    ("I love that house, keep it", "The house is kept"),
+    ("I'm sorry, but sell", "The house is sold"),
+    ("Don't worry - sell it", "The house is sold"),
+    ("Can't we keep it?", "The offer lapses"),
+    ("Selling would be a mistake", "The offer lapses"),
+    ("Please let Mum go on living there", "The offer lapses"),
+    ("Save me some peas", "The offer lapses"),
+  )
+
+  ending = first_evening().enter("wait until 21:15; say {remark}; sleep")
+  expect between(ending, "AFTERWARDS ", "THE END").starts_with(outcome)
+}
