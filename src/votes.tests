@@ -1,0 +1,104 @@
+// How the player's own words vote. Each sentence is built from what it means, by putting a request
+// in the place of the @ in a frame.
+import ./words { Gist, Words }
+
+data Request { text: Text, asks: Gist, opposite: Gist }
+
+fn each_request() -> Request {
+  thing = each("it", "the house", "that old place", "Dad's house")
+  if each(true, false) {
+    return Request { text: each("keep {thing}", "save {thing}"), asks: :keep, opposite: :let_go }
+  }
+
+  text = each("sell {thing}", "let {thing} go", "get rid of {thing}", "throw {thing} out")
+  Request { text, asks: :let_go, opposite: :keep }
+}
+
+fn Request.heard_in(self, frame: Str) -> Gist? { Words.own(frame.replace("@", @text)).gist() }
+
+const asking: List<Text> = [
+  "@",
+  "Please @!",
+  "I think we should @",
+  "Let's just @ now",
+  "No, @",
+  "@, Mum",
+  "@ for Pip's sake",
+  "@ because it's right",
+  "@. I can't bear all this",
+  "I'm sorry, but @",
+  "I love you all. @",
+  "Don't worry - @",
+  "Don't argue—@",
+]
+
+const refusing: List<Text> = [
+  "Don't @",
+  "I don't think we should @",
+  "I'd rather we didn't @",
+  "We shan't @",
+  "No, never @",
+  "Sorry, we can’t @",
+]
+
+test "a plain request is a vote for it, and a plain refusal is a vote against" {
+  request = each_request()
+  for frame in asking {
+    expect (frame, request.heard_in(frame)) == (frame, some(request.asks))
+  }
+
+  for frame in refusing {
+    expect (frame, request.heard_in(frame)) == (frame, some(request.opposite))
+  }
+}
+
+const roundabout_refusals: List<Text> = [
+  "Nobody wants to @",
+  "I refuse to @",
+  "It would be mad to @",
+  "I'd rather die than @",
+  "Anything but @",
+  "If you @ I'll never forgive you",
+  "@ over my dead body",
+  "@? You must be joking",
+  "@! Never!",
+  "@. No, wait",
+  "I do not, ever, want to @",
+  "Mum doesn't want to @",
+  "don`t @",
+]
+
+const roundabout_requests: List<Text> = [
+  "Why not @",
+  "Can't we @",
+  "Couldn't you just @?",
+  "I don't want to but @",
+  "We can't not @",
+  "Don't be afraid to @",
+  "I never said we shouldn't @",
+]
+
+test "however it's put, a wish is never taken for its opposite" {
+  request = each_request()
+  for frame in roundabout_refusals {
+    expect (frame, request.heard_in(frame)) != (frame, some(request.asks))
+  }
+
+  for frame in roundabout_requests {
+    expect (frame, request.heard_in(frame)) != (frame, some(request.opposite))
+  }
+}
+
+test "words that ask for both are no vote" {
+  (first, second) = each(("keep it", "sell it"), ("let it go", "don't let it go"))
+  expect Words.own(each("{first}. {second}", "{second}, or {first}")).gist() is none
+}
+
+// English has more ways to refuse than could be listed, and any strange word might be one.
+test "a request with an unknown word beside it is no vote" (number: u32) {
+  request = each_request()
+  strange = "un{number}"
+  for frame in ["{strange} @", "I {strange} want to @", "@ {strange}", "Never @ {strange}"] {
+    expect (frame, request.heard_in(frame)) == (frame, none)
+  }
+}
