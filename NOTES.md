@@ -32,9 +32,10 @@ These give some of the puzzle away.
   the subject, at any time in the evening. With no vote, the house stays undecided.
 - Only a keepsake's saying can mend a quarrel. Each of those six can be sent three times, so that
   repeating one can't stand in for aiming it. Wasting all three can put that evening's peace out of reach.
-- Words of your own are understood by their first telling word, such as keep, sell, sorry, thanks or
-  love. A "not", "never", "cannot", "don't", "wouldn't" or the like, earlier in the same clause,
-  turns keep and sell round, but a "no" doesn't. They can vote, and cause happy accidents.
+- Words of your own mean keep or sell only if they plainly ask for it, or plainly refuse the other, as
+  in "I'm sorry, but sell" or "I don't think we should let it go". A question, a request for both, or
+  one with a strange word in its clause is no vote. Failing that, the family goes by the first word
+  of feeling, such as sorry, thanks or love. Either kind can cause a happy accident.
 - You hear the kitchen, and can speak, from every room. Looking, notes and refused commands take no time.
 - A chore that's begun in the call's last minutes is finished, but the call still ends at 22:00.
 - `quit`, or the end of input, leaves at once with no ending. Nothing is saved.

@@ -65,6 +65,8 @@ const roundabout_refusals: List<Text> = [
   "@. No, wait",
   "I do not, ever, want to @",
   "Mum doesn't want to @",
+  "Davy would @, I suppose",
+  "We could @, but I'd hate that",
   "don`t @",
 ]
 

@@ -1,6 +1,7 @@
 // What Kit can say, and the gist that the family gets from it.
 import unicode
 import ./family { Grievance }
+import ./wishes
 
 // All that survives of Kit's meaning when the words land on the wrong subject.
 pub type Gist = keep | let_go | sorry | thanks | yours | love
@@ -62,44 +63,44 @@ pub fn plain_words(text: Str) -> List<Text> {
   plain.words().map(word => copy word)
 }
 
-table gist_of_word(word: Str) -> Gist? {
-  "keep" or "keeping" or "save" or "stays" => :keep
-  "sell" or "selling" or "rid" or "bin" or "throw" => :let_go
-  "sorry" or "apologise" or "apologize" or "forgive" => :sorry
-  "thanks" or "thank" or "grateful"        => :thanks
-  "yours"                                  => :yours
-  "love" or "miss" or "lovely" or "beautiful" or "wonderful" => :love
-  _                                        => none
+// The plain words of each of the text's clauses.
+pub fn clauses(text: Str) -> List<List<Text>> {
+  text.replace("—", "-").replace("–", "-").split_in(clause_ends).map(plain_words)
+}
+
+const clause_ends = ascii_set(".,;:!?-")
+
+// "No" is left out, since it doesn't negate anything in "no I love it".
+pub fn is_negation(word: Str) -> Bool {
+  word is "not" | "never" | "cannot" | "dont" | "doesnt" | "didnt" | "cant" | "wont" | "shant"
+    or word is "isnt" | "arent" | "mustnt" | "shouldnt" | "wouldnt" | "couldnt"
+}
+
+// A plain wish for the house outweighs any feelings that come with it.
+fn guess_gist(text: Str) -> Gist? {
+  match wishes.wish_in(text) {
+    some(:plain(:keep)) => :keep
+    some(:plain(:sell)) => :let_go
+    some(:unclear) | none => first_feeling(text)
+  }
 }
 
 // The family goes by the first telling word, and notices a "don't" earlier in the same clause.
-fn guess_gist(text: Str) -> Gist? {
-  for clause in text.split_in(clause_ends) {
-    var is_negated = false, has_let = false
-    for word in plain_words(clause) {
-      if is_negation(word) { is_negated = true }
-      if word == "let" { has_let = true }
-      is_letting_go = has_let and word == "go"
-      gist = (if is_letting_go { Gist.let_go } else { gist_of_word(word) }) else continue
-      return if is_negated { opposite(gist) } else { gist }
-    }
+fn first_feeling(text: Str) -> Gist? {
+  for clause in clauses(text) {
+    at = clause.find_where(word => feeling(word) is not none) else continue
+    return if clause[..at].any(word => is_negation(word)) { none } else { feeling(clause[at]) }
   }
 
   none
 }
 
-const clause_ends = ascii_set(".,;:!?")
-
-// "No" is left out, since "no keep it" would then be a vote to sell.
-fn is_negation(word: Str) -> Bool {
-  word is "not" | "never" | "cannot" | "dont" | "cant" | "wont"
-    or word is "mustnt" | "shouldnt" | "wouldnt" | "couldnt"
-}
-
-table opposite(gist: Gist) -> Gist? {
-  :keep   => :let_go
-  :let_go => :keep
-  _       => none
+table feeling(word: Str) -> Gist? {
+  "sorry" or "apologise" or "apologize" or "forgive" => :sorry
+  "thanks" or "thank" or "grateful" => :thanks
+  "yours"                           => :yours
+  "love" or "miss" or "lovely" or "beautiful" or "wonderful" => :love
+  _                                 => none
 }
 
 test guess_gist {

@@ -1,0 +1,126 @@
+// Finds what the player wants done with the house, in words of their own.
+//
+// English has endless ways to refuse something, so this doesn't look for them. It accepts a request
+// only if it knows all the words around it, since no vote is better than the wrong one.
+import ./family { Vote }
+import ./words { clauses, is_negation }
+
+// Words are unclear if they speak of keeping or selling, and don't plainly ask for one of them.
+pub type Wish = plain(Vote) | unclear
+
+pub fn wish_in(text: Str) -> Wish? {
+  var votes = List<Vote>(), is_in_doubt = text.has('?')
+  for clause in clauses(text) {
+    if mentions_a_vote(clause) {
+      votes.push(vote_in(clause) else return :unclear)
+    } else if is_bare_refusal(clause) or (clause is ["no" | "but", ..] and not votes.is_empty()) {
+      is_in_doubt = true
+    }
+  }
+
+  vote = try votes.first()
+  if is_in_doubt or votes.has(opposite(vote)) { :unclear } else { :plain(vote) }
+}
+
+fn mentions_a_vote(clause: [Text]) -> Bool {
+  clause.any(word => vote_words.has(word)) or (clause.has("let") and clause.has("go"))
+}
+
+// Such as the "Never!" in "Sell it! Never!"
+fn is_bare_refusal(clause: [Text]) -> Bool {
+  clause.any(word => is_negation(word)) and clause.all(word => can_lead_in(word))
+}
+
+// A plain clause is a lead-in, a request, and perhaps a name or a reason: "I don't think we should
+// / sell the house / Mum".
+fn vote_in(clause: [Text]) -> Vote? {
+  start = if openers.has(clause[0]) { 1 } else { 0 }
+  words = without_ending(clause[start..])
+  if words is ["no", "selling" | "keeping", ..] { return requested(words[1..]).map(opposite) }
+
+  lead_in = words[..try words.find_where(word => not can_lead_in(word))]
+  vote = try requested(words[lead_in.size..])
+  if is_question(lead_in) { return none }
+  match lead_in.count(word => is_negation(word)) {
+    0 => vote
+    1 => opposite(vote)
+    else => none
+  }
+}
+
+fn without_ending(words: [Text]) -> [Text] {
+  var end = words.find_where(word => word is "for" | "because") else words.size
+  while end > 0 and asides.has(words[end - 1]) { end -= 1 }
+  words[..end]
+}
+
+// "Can't we keep it" asks to keep it, even with no question mark.
+fn is_question(lead_in: [Text]) -> Bool {
+  for at in 1..lead_in.size {
+    before = lead_in[at - 1]
+    if lead_in[at] is "i" | "we" | "you" and (helper_verbs.has(before) or is_negation(before)) {
+      return true
+    }
+  }
+
+  false
+}
+
+fn requested(words: [Text]) -> Vote? {
+  last = words.size - 1
+  match words {
+    ["keep" | "keeping" | "save", ..] if is_object(words[1..]) => :keep
+    [.., "stays"] if is_object(words[..last]) => :keep
+    ["sell" | "selling" | "bin", ..] if is_object(words[1..]) => :sell
+    ["sell" | "selling", "up"] | ["get", "rid"] => :sell
+    ["get", "rid", "of", ..] if is_object(words[3..]) => :sell
+    ["let", .., "go"] | ["throw", .., "out" | "away"] if is_object(words[1..last]) => :sell
+    else => none
+  }
+}
+
+// Any one thing will do, since the family takes it for whatever they're talking about.
+fn is_object(words: [Text]) -> Bool {
+  match words {
+    [] | ["it" | "this" | "that" | "them" | "him" | "house"] => true
+    [article, _] | [article, "old", _] => articles.has(article)
+    else => false
+  }
+}
+
+fn can_lead_in(word: Str) -> Bool {
+  lead_ins.has(word) or helper_verbs.has(word) or is_negation(word)
+}
+
+table opposite(vote: Vote) -> Vote {
+  :keep => :sell
+  :sell => :keep
+}
+
+fn word_set(listed: Str) -> Set<Text> { Set.of(listed.words().map(word => copy word)) }
+
+const vote_words = word_set("keep keeping save stays sell selling bin rid throw")
+const articles = word_set("the this that my our his dads mums")
+const openers = word_set("and but so oh well yes ok okay")
+const helper_verbs = word_set("am are be can could do have must shall should will would")
+
+const lead_ins = word_set(
+  "i im id ill we were wed you lets want need to rather think say vote "
+    + "please now then just really ever absolutely definitely"
+)
+
+const asides = word_set("please now then mum davy ros pip everyone everybody")
+
+test wish_in {
+  "No selling!"              => :plain(:keep)
+  "The house stays"          => :plain(:keep)
+  "Don't sell, keep it"      => :plain(:keep)
+  "We're not keeping it"     => :plain(:sell)
+  "So sell up, Mum"          => :plain(:sell)
+  "Bin the mustard"          => :plain(:sell)
+  "Keep safe, everyone"      => :unclear
+  "no keep it"               => :unclear
+  "I'm for selling"          => :unclear
+  "Please don't. Never mind" => none
+  "Is it raining?"           => none
+}
