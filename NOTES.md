@@ -34,8 +34,8 @@ These give some of the puzzle away.
   repeating one can't stand in for aiming it. Wasting all three can put that evening's peace out of reach.
 - Words of your own mean keep or sell only if they plainly ask for it, or plainly refuse the other, as
   in "I'm sorry, but sell" or "I don't think we should let it go". A question, a request for both, or
-  one with a strange word in its clause is no vote. Failing that, the family goes by the first word
-  of feeling, such as sorry, thanks or love. Either kind can cause a happy accident.
+  one with a strange word in its clause is no vote, and you're told so at once. Otherwise the family
+  goes by the first word of feeling, such as sorry, thanks or love. Either can cause a happy accident.
 - You hear the kitchen, and can speak, from every room. Looking, notes and refused commands take no time.
 - A chore that's begun in the call's last minutes is finished, but the call still ends at 22:00.
 - `quit`, or the end of input, leaves at once with no ending. Nothing is saved.

@@ -337,3 +337,15 @@ test "the house doesn't go against what you said in your own words" {
   ending = first_evening().enter("wait until 21:15; say {remark}; sleep")
   expect between(ending, "AFTERWARDS ", "THE END").starts_with(outcome)
 }
+
+test "you're told at once if words about keeping or selling won't count" {
+  (remark, is_warned) = each(
+    ("Why not sell it?", true),
+    ("Sell it and split the money", true),
+    ("Sell the house", false),
+    ("I love you all", false),
+    ("keep", false),
+  )
+
+  expect first_evening().enter("say {remark}").contains("won't count as a vote") == is_warned
+}
