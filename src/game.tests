@@ -349,3 +349,8 @@ test "you're told at once if words about keeping or selling won't count" {
 
   expect first_evening().enter("say {remark}").contains("won't count as a vote") == is_warned
 }
+
+test "a quotation at either end of your words keeps its marks" {
+  remark = each(`Tell Davy "sorry"`, `"Home" is the word`)
+  expect first_evening().enter("say {remark}; wait 40").contains("Kit: {remark} 17:40")
+}
