@@ -354,3 +354,23 @@ test "a quotation at either end of your words keeps its marks" {
   remark = each(`Tell Davy "sorry"`, `"Home" is the word`)
   expect first_evening().enter("say {remark}; wait 40").contains("Kit: {remark} 17:40")
 }
+
+table Piece   | text: Str {
+  word        | "Peas"
+  accented    | "Grüße"
+  quotation   | "\"the old house\""
+  inches      | "6\""
+  apostrophes | "'tis Dad's'"
+  punctuation | "...?!"
+  brackets    | "(really)"
+}
+
+test "whatever words of your own are made of, every character is sent" (
+  before: List<Piece>,
+  after: List<Piece>,
+) {
+  remark = (before + [Piece.word] + after).map(piece => piece.text).join(" ")
+  var game = first_evening()
+  _ = game.enter("say {remark}")
+  expect game.call.said[20] == :own(remark)
+}
