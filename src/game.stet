@@ -275,7 +275,13 @@ fn understand(typed: Str) -> Words {
     if key == key_words(keepsake.title) { return :saying(keepsake.gives) }
   }
 
-  :own(typed.trim_chars("\"").trim())
+  :own(unquoted(typed))
+}
+
+// Drops quotation marks that enclose the whole remark, where the closing one is optional.
+fn unquoted(typed: Str) -> Str {
+  inside = (typed.strip_prefix("\"") else return typed).trim_suffix("\"")
+  if inside.has('"') { typed } else { inside.trim() }
 }
 
 // "The tin to Mum" is just the tin, since everybody hears everything.

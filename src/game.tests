@@ -374,3 +374,9 @@ test "whatever words of your own are made of, every character is sent" (
   _ = game.enter("say {remark}")
   expect game.call.said[20] == :own(remark)
 }
+
+test unquoted {
+  `" Peas "`          => "Peas"
+  `"Peas`             => "Peas"
+  `"Peas" or "beans"` => `"Peas" or "beans"`
+}
