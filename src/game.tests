@@ -380,3 +380,10 @@ test unquoted {
   `"Peas`             => "Peas"
   `"Peas" or "beans"` => `"Peas" or "beans"`
 }
+
+test "a saying can be addressed to Aunt Ros, and talking to Mum doesn't send 'to Mum'" {
+  var game = Game.start(5).0
+  expect game.enter("tend; tend; tend; wait until 19:39; say label to Aunt Ros; wait 40")
+    .contains("My bean. On Mars.")
+  expect game.enter("talk to Mum").contains("on the tip of your tongue")
+}
