@@ -387,3 +387,28 @@ test "a saying can be addressed to Aunt Ros, and talking to Mum doesn't send 'to
     .contains("My bean. On Mars.")
   expect game.enter("talk to Mum").contains("on the tip of your tongue")
 }
+
+// Every name that the game prints for somebody in the kitchen.
+fn each_listener() -> Text {
+  each("Mum", "Jean", "Gran", "Davy", "David", "Ros", "Aunt Ros", "Rosalind", "Pip", "Philippa")
+}
+
+test "naming a listener makes no difference to which saying is meant" {
+  (saying, listener) = (each(Saying.all), each_listener())
+  for typed in [
+    "{saying.name} to {listener}",
+    "to {listener}: {saying.name}",
+    "\"{wording(saying)}\" to {listener}",
+  ] {
+    expect (typed, understand(typed)) == (typed, Words.saying(saying))
+  }
+}
+
+test "a command that names a listener, and has no words for them, sends nothing" {
+  listener = each_listener()
+  var game = first_evening()
+  for typed in ["say to @", "talk to @", "talk with @", "talk to @ about the house"] {
+    expect game.enter(typed.replace("@", listener)).contains("on the tip of your tongue")
+    expect game.call.now() == 20
+  }
+}
