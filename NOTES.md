@@ -36,6 +36,8 @@ These give some of the puzzle away.
   in "I'm sorry, but sell" or "I don't think we should let it go". A question, a request for both, or
   one with a strange word in its clause is no vote, and you're told so at once. Otherwise the family
   goes by the first word of feeling, such as sorry, thanks or love. Either can cause a happy accident.
+- A saying can be addressed, as in `say tin to Mum`, but everybody hears it. `talk`, and a `say` with
+  only a name, a number or punctuation, send nothing and list your sayings.
 - You hear the kitchen, and can speak, from every room. Looking, notes and refused commands take no time.
 - A chore that's begun in the call's last minutes is finished, but the call still ends at 22:00.
 - `quit`, or the end of input, leaves at once with no ending. Nothing is saved.

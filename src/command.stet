@@ -36,8 +36,8 @@ pub fn parse(line: Str) -> Command {
     "unpack" | "open" => :chore(:unpack)
     "tend" | "water" => :chore(:tend)
     "notes" | "clues" | "hint" => :notes
-    "inventory" | "i" => :list_sayings
-    "say" | "send" | "talk" => if rest.is_empty() { :list_sayings } else { :say(rest) }
+    "inventory" | "i" | "talk" => :list_sayings
+    "say" | "send" => if rest.is_empty() { :list_sayings } else { :say(rest) }
     "recall" | "unsay" | "unsend" | "undo" | "cancel" => :recall
     "listen" => :listen
     "wait" | "z" => parse_wait(rest.lower_ascii().trim_prefix("for ").words().list())

@@ -2,7 +2,6 @@
 import ./call { Call, Record, call_ends }
 import ./command { Command }
 import ./evening { Evening }
-import ./family { Relative }
 import ./habitat { Chore, Habitat, Keepsake }
 import ./minutes { delay, on_clock }
 import ./notebook
@@ -250,7 +249,7 @@ fn Game.say(edit self, typed: Str, edit page: Page) {
 }
 
 // A number alone is taken for a try at picking from the list of sayings.
-fn is_wordless(typed: Str) -> Bool { plain_words(typed).is_empty() or typed.to_int() is not none }
+fn is_wordless(typed: Str) -> Bool { key_words(typed).is_empty() or typed.to_int() is not none }
 
 fn Game.refusal(self, saying: Saying) -> Text? {
   if not @home.sayings().has(saying) { return "You haven't found the words for that yet." }
@@ -286,12 +285,16 @@ fn unquoted(typed: Str) -> Str {
 
 // "The tin to Mum" is just the tin, since everybody hears everything.
 fn key_words(text: Str) -> List<Text> {
-  var key = plain_words(text).filter(word => word != "the")
-  if key.last_items(2) is ["to", name] and Relative.from_name(name) is not none {
-    key.truncate(key.size - 2)
+  key = plain_words(text).filter(word => word is not "the" | "aunt")
+  match key {
+    ["to", name, ..] if is_listener(name) => key[2..]
+    [.., "to", name] if is_listener(name) => key[..key.size - 2]
+    else => key
   }
+}
 
-  key
+fn is_listener(name: Str) -> Bool {
+  name is "mum" | "jean" | "gran" | "davy" | "david" | "ros" | "rosalind" | "pip" | "philippa"
 }
 
 fn Game.why_no_recall(self) -> Text {

@@ -1,3 +1,5 @@
+import ./family
+
 // Plays the commands, and returns what the last of them printed, without its wrapping.
 fn Game.enter(edit self, commands: Str) -> Text {
   var page = Page {}
@@ -103,7 +105,7 @@ test "every saying and every card can be found" {
   }
 
   expect Set.of(game.home.sayings()) == Set.of(Saying.all)
-  expect game.home.cards() == Relative.all
+  expect game.home.cards() == family.Relative.all
 }
 
 test "the notes hold only what you've found and heard" {
