@@ -414,3 +414,10 @@ test "a command that names a listener, and has no words for them, sends nothing"
     expect game.call.now() == 20
   }
 }
+
+test "'sleep until 19:00' doesn't throw the evening away, and the airlock isn't a parcel" {
+  var game = first_evening()
+  expect not game.enter("sleep until 19:00").contains("THE END")
+  expect game.enter("go store; open airlock").contains("careful not to slam")
+  expect game.call.now() == 23
+}
