@@ -97,3 +97,11 @@ test "a wait that makes no sense is refused" {
 test "what's said can't steer the terminal" {
   expect parse("say a\u{1b}[2Jb") is :say(text) and not text.has('\u{1b}')
 }
+
+test "a line that goes on to something else can't end the evening, or spend any of it" (
+  number: u32,
+) {
+  verb = each("sleep", "quit", "q", "open", "greenhouse", "bunk", "store", "cupola")
+  rest = each("{number}", "until 19:00", "the thing{number}", "well, Pip", "tin")
+  expect parse("{verb} {rest}") is :unclear(_) | :examine(_)
+}
