@@ -40,4 +40,5 @@ These give some of the puzzle away.
   only a name, a number or punctuation, send nothing and list your sayings.
 - You hear the kitchen, and can speak, from every room. Looking, notes and refused commands take no time.
 - A chore that's begun in the call's last minutes is finished, but the call still ends at 22:00.
+- `sleep` and `quit` can't be undone, so they're refused if anything follows them on the line.
 - `quit`, or the end of input, leaves at once with no ending. Nothing is saved.

@@ -33,7 +33,8 @@ pub fn parse(line: Str) -> Command {
   match verb.lower_ascii()[..] {
     "look" | "l" | "examine" | "x" | "read" => parse_look(noun)
     "go" | "walk" | "enter" | "climb" => parse_go(noun)
-    "unpack" | "open" => :chore(:unpack)
+    "unpack" => :chore(:unpack)
+    "open" => if rest.is_empty() or is_parcel(noun) { :chore(:unpack) } else { :examine(noun) }
     "tend" | "water" => :chore(:tend)
     "notes" | "clues" | "hint" => :notes
     "inventory" | "i" | "talk" => :list_sayings
@@ -41,13 +42,17 @@ pub fn parse(line: Str) -> Command {
     "recall" | "unsay" | "unsend" | "undo" | "cancel" => :recall
     "listen" => :listen
     "wait" | "z" => parse_wait(rest.lower_ascii().trim_prefix("for ").words().list())
-    "sleep" => :sleep
+    "sleep" if rest.is_empty() => :sleep
+    "sleep" => :unclear("SLEEP, by itself, skips to the ending. For less than that, WAIT.")
     "help" | "?" => :help
-    "quit" | "q" => :quit
-    name if Room.from_name(name) is some(room) => :chore(:go(room))
+    "quit" | "q" if rest.is_empty() => :quit
+    "quit" | "q" => :unclear("QUIT, by itself, leaves the game. To speak, begin with SAY.")
+    name if rest.is_empty() and Room.from_name(name) is some(room) => :chore(:go(room))
     else => :unclear("That isn't something you can do here. HELP lists what is.")
   }
 }
+
+fn is_parcel(name: Str) -> Bool { name is "parcel" | "parcels" | "crate" | "hatbox" | "box" }
 
 fn parse_look(name: Str) -> Command {
   if name is "" | "around" | "room" { :look } else { :examine(name) }
@@ -84,6 +89,7 @@ test parse {
   "go to the Bunk"           => :chore(:go(:bunk))
   "cupola"                   => :chore(:go(:cupola))
   "water the beans"          => :chore(:tend)
+  "open Davy's crate"        => :chore(:unpack)
   "look"                     => :look
   "look at the sandwich tin" => :examine("tin")
   "undo"                     => :recall
