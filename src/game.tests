@@ -421,3 +421,9 @@ test "'sleep until 19:00' doesn't throw the evening away, and the airlock isn't 
   expect game.enter("go store; open airlock").contains("careful not to slam")
   expect game.call.now() == 23
 }
+
+test "Mum doesn't agree that it was Dad's when you haven't said so" {
+  page = first_evening().enter("say Keep the house; wait 40")
+  expect page.contains("Kit: Keep the house") and not page.contains("It was!")
+  expect page.contains("The mustard is lifted onto the mantelpiece")
+}
