@@ -279,3 +279,17 @@ test "in every minute of every evening, the timetable agrees with what can be he
     }
   }
 }
+
+// The sayings are "Keep it, it was Dad's" and "Let it go. It's done its job".
+test "no reply picks up the rest of a saying, when you only asked to keep or sell" (
+  number: evening.Number,
+) {
+  said = Words.own(each("Keep the house", "Don't sell", "Sell it", "Let it go"))
+  tonight = Evening(number)
+  for scene in tonight.scenes {
+    reply = Kitchen(tonight).answer(scene.start, said).lower_ascii()
+    for giveaway in ["it was!", "it was not", "dad", "your father", "his? ", "he did talk", "job"] {
+      expect (reply, reply.contains(giveaway)) == (reply, false)
+    }
+  }
+}
