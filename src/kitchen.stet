@@ -105,6 +105,9 @@ spec fn is_reply_on(subject: Subject, before: Kitchen, arrival: Arrival) -> Bool
     (:house(_), some(gist)) => line == replies.on_house(gist)
     (:house(_), none) => line == replies.on_something_unclear("house")
     (:trifle(trifle), _) if is_repeat => line == replies.on_repetition(trifle.name)
+    (:trifle(trifle), some(gist)) if arrival.words is :own(_) => {
+      line == replies.on_trifle_in_own_words(trifle, gist)
+    }
     (:trifle(trifle), some(gist)) => line == replies.on_trifle(trifle, gist)
     (:trifle(trifle), none) => line == replies.on_something_unclear(trifle.name)
     (:quiet(who, _), _) if before.mended.has(who) => line == peace.reassurance(who)
@@ -170,7 +173,7 @@ fn Kitchen.reply(edit self, subject: Subject, said: Words) -> List<Line> {
   @answered.push_unique((subject, said.gist()))
   match subject {
     :house(_) => @reply_on_house(said.gist(), is_repeat)
-    :trifle(trifle) => @reply_on_trifle(trifle, said.gist(), is_repeat)
+    :trifle(trifle) => @reply_on_trifle(trifle, said, is_repeat)
     :quiet(relative, _) => @reply_in_quiet(relative, said)
   }
 }
@@ -207,15 +210,15 @@ table as_vote(gist: Gist?) -> Vote? {
   _             => none
 }
 
-fn Kitchen.reply_on_trifle(
-  edit self,
-  trifle: Trifle,
-  understood: Gist?,
-  is_repeat: Bool,
-) -> List<Line> {
+fn Kitchen.reply_on_trifle(edit self, trifle: Trifle, said: Words, is_repeat: Bool) -> List<Line> {
   if is_repeat { return [replies.on_repetition(trifle.name)] }
-  gist = understood else return [replies.on_something_unclear(trifle.name)]
-  if gist != replies.happy_gist(trifle) { return [replies.on_trifle(trifle, gist)] }
+  gist = said.gist() else return [replies.on_something_unclear(trifle.name)]
+  line = match said {
+    :saying(_) => replies.on_trifle(trifle, gist)
+    :own(_) => replies.on_trifle_in_own_words(trifle, gist)
+  }
+
+  if gist != replies.happy_gist(trifle) { return [line] }
   @happy_accidents.push(trifle)
-  [replies.on_trifle(trifle, gist), replies.happy_turn(trifle)]
+  [line, replies.happy_turn(trifle)]
 }

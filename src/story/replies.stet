@@ -72,6 +72,16 @@ pub table on_trifle(trifle: Trifle, gist: Gist) -> Line {
   :marrow    | :love   => ros("Gardeners. One puts them on another world, and they pine for marrow.")
 }
 
+// The replies above to the sayings keep and sell pick up "it was Dad's" and "it's done its job",
+// which the player's own words needn't have.
+pub fn on_trifle_in_own_words(trifle: Trifle, gist: Gist) -> Line {
+  match gist {
+    :keep => mum("Keep the {trifle.name}? Well, if it means that much to you, love.")
+    :let_go => ros("There. The {trifle.name} has to go. Even Mars says so.")
+    :sorry | :thanks | :yours | :love => on_trifle(trifle, gist)
+  }
+}
+
 // Each trifle has one misunderstanding that turns out happily, and changes something for good.
 pub table happy_gist(trifle: Trifle) -> Gist {
   :mustard   => :keep
