@@ -52,3 +52,9 @@ if grep -q "$(printf '\033')" out; then echo 'an escape was printed'; exit 1; fi
 
 "$PROGRAM" --help > out
 expect_text usage
+
+# Output that can't be written is an error, reported under the program's plain name.
+status=0
+"$PROGRAM" < /dev/null > /dev/full 2> out || status=$?
+[ "$status" = 1 ] || { echo "a full disk gave status $status"; exit 1; }
+expect_text 'when-this-reaches-you: "standard output": the disk is full'
