@@ -1,6 +1,7 @@
 // When This Reaches You: reads a command from each line of input, and prints what comes of it.
 import cli
 import io
+import system
 import ./command
 import ./evening
 import ./game { Game }
@@ -28,7 +29,7 @@ fn play(number: evening.Number) {
 fn main() -> u8 {
   options = cli.read<Options>(program_name) catch e { return cli.report(e) }
   play(options.evening else (1 + Random.below(evening.count))) catch e {
-    return io.report(1, "{program_name}: {e}")
+    return io.report(1, "{system.unquoted_line(program_name)}: {e}")
   }
 
   0
