@@ -54,6 +54,10 @@ pub fn Game.play(edit self, command: Command) -> Page {
   // No command takes anything back.
   claim @call.said.starts_with(old @call.said)
 
+  // Nor does any lose a keepsake, or leave the game unasked.
+  claim @home.found.starts_with(old @home.found)
+  claim @has_quit == (command is :quit)
+
   // Waits and chores run the call's clock, and with it the kitchen, for as long as they take.
   claim if command is :wait(length) { has_run_for(old @call, @call, length) }
   claim if command is :chore(chore) and (old @home).refusal(chore) is none {

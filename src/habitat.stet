@@ -72,6 +72,7 @@ pub fn Habitat.refusal(self, chore: Chore) -> Text? {
 pub fn Habitat.work(edit self, chore: Chore, edit page: Page) {
   require @refusal(chore) is none
   claim page.paragraphs.starts_with(old page.paragraphs)
+  claim @found.starts_with(old @found)
 
   match chore {
     :go(room) => {

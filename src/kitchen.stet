@@ -58,6 +58,19 @@ pub fn Kitchen.live(edit self, minute: Size, arriving: Words?) -> Beat {
     arrival.heard_as == arrival.words.text() and is_reply_on(scene.subject, old self, arrival)
   }
 
+  // The family remembers nothing of words that the kettle drowned, or that came after bedtime.
+  claim if arriving is none or @tonight.is_whistling(minute) or @tonight.scene_at(minute) is none {
+    identical(self, old self)
+  }
+
+  // It takes a remark for a repeat only if it has heard the like, on the same subject.
+  claim every answer in @answered {
+    (old @answered).has(answer)
+      or (arriving is some(said)
+        and @tonight.scene_at(minute) is some(scene)
+        and answer == (scene.subject, said.gist()))
+  }
+
   // At bedtime, the family gives its verdict on the vote and the quarrels as they stand.
   claim if minute == 280 {
     result.talk.ends_with(peace.verdict((old self).is_at_peace(), old @vote))
