@@ -12,20 +12,21 @@ pub type Round = Int where 0 <= it <= 2
 
 pub const vote_starts = 270
 pub const lights_out = 280
+pub type Minute = Int where 0 <= it <= lights_out
 
 // The opening lasts until Kit's first words can land, so that an instant answer meets the mustard.
 const opening_length = 40
 
 // These fill the time before the vote. They're shuffled so that no quiet moment can be timed by the
 // clock alone.
-const talk_lengths: List<Int> = [12, 13, 14, 15, 16, 17, 17, 18, 18]
+const talk_lengths: List<Size> = [12, 13, 14, 15, 16, 17, 17, 18, 18]
 
 pub type HouseTalk = opening | offer | roof | stairs | vote
 pub type Trifle = mustard | tooth | spider | moustache | smell | gnome | recorder | marrow
 pub type Subject = house(HouseTalk) | trifle(Trifle) | quiet(Relative, Round)
 
 // A scene includes the minute `start`, and is over by the minute `end`.
-pub data Scene { start: Int, end: Int, subject: Subject }
+pub data Scene { start: Minute, end: Minute, subject: Subject }
 
 pub type Evening {
   pub readonly number: Number,
@@ -76,9 +77,10 @@ fn draw_talks(edit rng: random.Rng) -> List<Subject> {
   talks
 }
 
-fn add_scene(edit scenes: List<Scene>, subject: Subject, length: Int) {
+fn add_scene(edit scenes: List<Scene>, subject: Subject, length: Size) {
   start = scenes.last()?.end else 0
-  scenes.push(Scene { start, end: start + length, subject })
+  end = Minute.of(start + length) else panic("the scenes are over by bedtime")
+  scenes.push(Scene { start, end, subject })
 }
 
 // There's no scene once the lights are out.
@@ -89,16 +91,16 @@ pub fn Evening.scene_at(self, minute: Int) -> Scene? {
 pub fn Evening.grievance_of(self, relative: Relative) -> Grievance { @grievances[Int(relative)] }
 
 // Whether this is one of the `length` minutes before a quiet moment of this relative's.
-fn Evening.is_just_before(self, relative: Relative, length: Int, minute: Int) -> Bool {
+fn Evening.is_just_before(self, relative: Relative, length: Int, minute: Size) -> Bool {
   @scenes.any(scene => {
     scene.subject is :quiet(who, _) and who == relative and 0 < scene.start - minute <= length
   })
 }
 
-pub fn Evening.is_davy_out(self, minute: Int) -> Bool {
+pub fn Evening.is_davy_out(self, minute: Size) -> Bool {
   @is_just_before(:davy, family.walk_length, minute)
 }
 
-pub fn Evening.is_whistling(self, minute: Int) -> Bool {
+pub fn Evening.is_whistling(self, minute: Size) -> Bool {
   @is_just_before(:ros, family.whistle_length, minute)
 }

@@ -1,4 +1,6 @@
 // When This Reaches You: reads a command from each line of input, and prints what comes of it.
+must only panic explicitly
+
 import cli
 import io
 import system

@@ -37,8 +37,8 @@ pub fn add(edit page: Page, call: Call, home: Habitat) {
   }
 }
 
-fn heard_so_far(call: Call) -> List<(Int, Line)> {
-  var heard = List<(Int, Line)>()
+fn heard_so_far(call: Call) -> List<(Size, Line)> {
+  var heard = List<(Size, Line)>()
   for minute in 0..call.now() {
     beat = call.heard(minute) else break
     for line in beat.talk { heard.push((minute, line)) }

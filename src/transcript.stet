@@ -51,6 +51,7 @@ pub spec fn shows(page: [Paragraph], minute: Size, beat: Beat) -> Bool {
 
 // By Kit's clock. Each remark follows what it was meant to answer, and comes back later as an echo.
 pub fn add_as_you_heard(edit page: Page, record: Record) {
+  require record.beats.size >= record.said.size
   claim page.paragraphs.starts_with(old page.paragraphs)
   claim every minute in 20..=record.said.size { shows_on_mars(page.paragraphs, minute, record) }
 
@@ -58,6 +59,7 @@ pub fn add_as_you_heard(edit page: Page, record: Record) {
 }
 
 fn add_minute_on_mars(edit page: Page, minute: Size, record: Record) {
+  require delay <= minute < record.beats.size + delay
   claim page.paragraphs.starts_with(old page.paragraphs)
   claim shows_on_mars(page.paragraphs, minute, record)
 

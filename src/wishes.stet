@@ -34,7 +34,7 @@ fn is_bare_refusal(clause: [Text]) -> Bool {
 // A plain clause is a lead-in, a request, and perhaps a name or a reason: "I don't think we should
 // / sell the house / Mum".
 fn vote_in(clause: [Text]) -> Vote? {
-  start = if openers.has(clause[0]) { 1 } else { 0 }
+  start = if clause is [first, ..] and openers.has(first) { 1 } else { 0 }
   words = without_ending(clause[start..])
   if words is ["no", "selling" | "keeping", ..] { return requested(words[1..]).map(opposite) }
 
