@@ -4,6 +4,13 @@
 - The spec's first line says that words land "twenty minutes further into the conversation", and
   later that they take twenty minutes each way. The game follows the second: words land twenty
   minutes after you say them, which is forty minutes after the talk that you were hearing.
+- Must the peace stay reachable, or only be reachable from the start? A saying that can mend a quarrel
+  goes three times, so wasting them can put it out of reach. The limit shows only in the list that
+  `say` prints, so a player can run into it unwarned. The alternatives are to announce it, or to drop
+  it, and then repeating a saying all evening would do as well as aiming it.
+- Should words of your own vote at all? They do, but they're read a clause at a time, so "Sell it, over
+  my dead body" and "I refuse, absolutely, to sell" still vote to sell. The alternative is that only
+  `say keep` and `say sell` vote, and then "Please don't sell" wouldn't count.
 
 ## Rules that must always hold
 1. Nobody reacts to words that haven't reached them. Mine take exactly twenty minutes to get home,

@@ -29,32 +29,36 @@ the evening as you heard it and as they did.
   The compiler also refuses code that copies the call or starts a second one during a command, and
   code outside the call that runs the kitchen. That no page quotes a line early by some other
   route, such as straight from the script, is only tested.
-- **What you send.** `say` sends your words once and takes a minute, unless there are none, or it's
-  a saying that you haven't found or have used up. Nothing else sends anything, and a saying that
-  can mend a quarrel goes at most three times. Nothing that's been said on either planet is changed
-  or taken back, and what's on its way when the call ends still lands. Reading what you type, and
-  finding the sayings, are only tested.
+- **What you send.** `say` sends your words once and takes a minute, unless there are none (a name
+  or a number alone counts as none), or it's a saying that you haven't found or have used up. Nothing
+  else sends anything, and a saying that can mend a quarrel goes at most three times. Nothing that's
+  been said on either planet is changed or taken back, and what's on its way when the call ends still
+  lands. No command loses a keepsake. Reading what you type, and finding the sayings, are only tested.
 - **Time.** The two households have always lived the same number of minutes, and your clock stays
   between 17:20 and 22:00. Waits and chores take their full time, or all that's left of the call.
-  Looking, notes and refused commands take none. How long each chore is, and where `listen` stops,
-  are only tested.
+  Looking, notes and refused commands take none. No command but `quit` leaves before 22:00. How long
+  each chore is, and where `listen` stops, are only tested.
 - **Replies.** Words that land before bedtime, with the kettle silent, get the reply that was
-  written for the subject of that minute.
+  written for the subject of that minute. Any others leave no trace in what the family remembers, and
+  a remark is taken for a repeat only if they've heard the like on that subject.
 - **Quarrels.** One is mended exactly when the words that answer it have landed in that relative's
   quiet moment, with the kettle silent, and it stays mended. The epilogue ends with "You have made
   peace" exactly when all three are.
 - **The vote.** It's the last "keep" or "let it go" that landed in any talk about the house, with
   the kettle silent. Mum announces the vote as it stands at bedtime. The epilogue opens with "The
   house is kept" exactly when the vote is to keep it, and "The house is sold" exactly when it's to
-  sell. How your own words are understood is only tested, and goes by keywords that can be fooled.
+  sell. How your own words are understood is only tested, and can be fooled (see NOTES.md).
 - **The pages.** Each command's page, except that of `sleep`, has every line that reached Mars
   while it ran. The page that reaches 22:00 has every line of both evenings, and the epilogue.
   Their order, that each comes once and under the right heading, how a line and its time are
   written, and the opening page are only tested.
+- **Crashes.** No index, sum or contract in the game's own code can fail, short of tending the beans
+  more often than an evening allows. It stops on purpose if the scenes overrun bedtime or an empty
+  parcel is unpacked, and that neither happens is only tested.
 
 The proofs about replies, quarrels and the vote go by the evening's timetable. That it agrees with
 what the family is heard to say and do is tested, in every minute of all 999 evenings. The proofs
-are about commands that finish: that none crashes is only tested.
+are about commands that finish, and don't cover running out of memory.
 
 ## What's only tested
 - Every evening has a reachable peace. A test player, who reads only what's printed and says each
@@ -64,9 +68,12 @@ are about commands that finish: that none crashes is only tested.
 - A page has exactly the kitchen's lines that became twenty minutes old during its command, and
   quotes no later one. Played without `sleep`, the pages add up to "the evening as you heard it",
   line for line. The ending's two evenings hold the same lines from the family, twenty minutes apart.
+- A plain request to keep or sell, or a plain refusal, votes as it's meant. The roundabout ones that
+  were tried never vote the opposite way.
 - The program prints each page whole, and wrapping loses no word.
 - The writing fits its place: who answers in a quiet moment, each mending, and the rest of the epilogue.
 
 ## The code
 src/call.stet keeps the delay, between src/kitchen.stet on Earth and src/game.stet on Mars.
-src/evening.stet draws the timetable, and src/story/ has the writing. NOTES.md has the finer rules.
+src/evening.stet draws the timetable, src/wishes.stet finds a vote in your own words, and src/story/
+has the writing. NOTES.md has the finer rules.
