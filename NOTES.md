@@ -1,16 +1,9 @@
 # Notes
 
 ## Open questions
-- The spec's first line says that words land "twenty minutes further into the conversation", and
-  later that they take twenty minutes each way. The game follows the second: words land twenty
-  minutes after you say them, which is forty minutes after the talk that you were hearing.
-- Must the peace stay reachable, or only be reachable from the start? A saying that can mend a quarrel
-  goes three times, so wasting them can put it out of reach. The limit shows only in the list that
-  `say` prints, so a player can run into it unwarned. The alternatives are to announce it, or to drop
-  it, and then repeating a saying all evening would do as well as aiming it.
-- Should words of your own vote at all? They do, but they're read a clause at a time, so "Sell it, over
-  my dead body" and "I refuse, absolutely, to sell" still vote to sell. The alternative is that only
-  `say keep` and `say sell` vote, and then "Please don't sell" wouldn't count.
+- Should "to" and a name stop a remark from voting? The five other names of keep and sell are matched
+  as any saying's name is, so `say sell it to Davy` is taken as addressed to Davy, and sends sell. A
+  player might have meant Davy as the buyer.
 
 ## Rules that must always hold
 1. Nobody reacts to words that haven't reached them. Mine take exactly twenty minutes to get home,
@@ -19,9 +12,13 @@
 3. Whenever I spend a minute, the kitchen spends one too.
 4. The family takes my words as a reply to whatever they were just talking about.
 5. The right words at the right moment always mend a quarrel, nothing else does, and it stays mended.
-6. Every evening has a peace that I can reach, and what the game shows me is enough to time it.
+6. Every evening has a peace that I can reach from the start, and what the game shows me is enough to
+   reach and time it. I may still waste it.
 7. The ending shows the whole evening twice: in the order that I heard it, and in the order that
    they did.
+8. The house is decided only by a keep or a sell that I sent as that saying, and never by a guess at
+   my own words.
+9. Whenever I send a limited saying, I'm told truly how many tries are left.
 
 ## Other rules
 These give some of the puzzle away.
@@ -35,17 +32,26 @@ These give some of the puzzle away.
 - The kettle whistles for the 3 minutes before Ros's tea. Only the last word of a message gets past
   it, and the message has no other effect.
 - Peace means that all three quarrels are mended. It doesn't depend on the house.
-- Your vote decides the house. It's the last "keep" or "let it go" that landed while the house was
-  the subject, at any time in the evening. With no vote, the house stays undecided.
+- Your vote decides the house. It's the last saying keep or sell that landed while the house was the
+  subject, at any time in the evening. With no vote, the house stays undecided. The list of sayings
+  and `help` both say how to vote.
+- `keep it` and `keep the house` are other names for keep, and `sell it`, `sell the house` and
+  `let it go` for sell. Any saying's name is matched as the whole remark, whatever its case and
+  punctuation, and with or without "the". But a remark with a question mark is never keep or sell.
 - Only a keepsake's saying can mend a quarrel. Each of those six can be sent three times, so that
   repeating one can't stand in for aiming it. Wasting all three can put that evening's peace out of reach.
-- Words of your own mean keep or sell only if they plainly ask for it, or plainly refuse the other, as
-  in "I'm sorry, but sell" or "I don't think we should let it go". A question, a request for both, or
-  one with a strange word in its clause is no vote, and you're told so at once. Otherwise the family
+  You're told the limit when you find one, and by `help`. Sayings with no limit say nothing of one.
+- Words of your own that speak of keeping or selling go as typed, and you're told at once that they
+  won't count as a vote. They're known by a word such as keep, kept, sell, sold, save or "let ... go".
+  In talk about the house, Mum asks for a plain keep or sell, every time, unless the kettle drowns
+  them. Any earlier vote stands, and nothing that follows is taken for a repeat of them.
+- On other subjects, words of your own mean keep or sell if they plainly ask for it, or plainly refuse
+  the other, as in "Keep the mustard" or "I don't think we should let it go". Otherwise the family
   goes by the first word of feeling, such as sorry, thanks or love. Either can cause a happy accident.
 - A saying can be addressed, as in `say tin to Mum`, but everybody hears it. `talk`, and a `say` with
   only a name, a number or punctuation, send nothing and list your sayings.
 - You hear the kitchen, and can speak, from every room. Looking, notes and refused commands take no time.
+- Reading, opening or looking at your notes does what `notes` does, in any room.
 - A chore that's begun in the call's last minutes is finished, but the call still ends at 22:00.
 - `sleep` and `quit` can't be undone, so they're refused if anything follows them on the line.
 - `quit`, or the end of input, leaves at once with no ending. Nothing is saved.
