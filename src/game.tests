@@ -427,3 +427,15 @@ test "Mum doesn't agree that it was Dad's when you haven't said so" {
   expect page.contains("Kit: Keep the house") and not page.contains("It was!")
   expect page.contains("The mustard is lifted onto the mantelpiece")
 }
+
+test "the house isn't decided by a guess at your own words" {
+  remark = each(
+    "Keep the memories. Take the offer",
+    "You want to sell. I disagree",
+    "Sell it, over my dead body",
+    "Please don't sell",
+  )
+
+  ending = first_evening().enter("wait until 21:12; say {remark}; sleep")
+  expect ending.contains("AFTERWARDS The offer lapses.")
+}
