@@ -40,15 +40,15 @@ pub fn Kitchen.live(edit self, minute: Size, arriving: Words?) -> Beat {
       == ((old @mended).has(relative) or is_well_aimed(@tonight, relative, minute, arriving))
   }
 
-  // The house is never kept or sold on the strength of a remark about something else.
+  // The house is never kept or sold on the strength of a remark about something else, or of a guess
+  // at Kit's own words.
   claim if @vote != old @vote {
     @tonight.scene_at(minute) is some(scene)
       and scene.subject is :house(_)
-      and arriving is some(said)
-      and said.gist() == if @vote == :keep { :keep } else { :let_go }
+      and arriving == :saying(if @vote == :keep { :keep } else { :sell })
   }
 
-  // Every "keep" or "let it go" that's heard while the house is the subject becomes Kit's vote.
+  // Every saying keep or sell that's heard while the house is the subject becomes Kit's vote.
   claim @vote == (vote_cast(@tonight, minute, arriving) else old @vote)
 
   // Words that can be heard get a reply that was written for the timetable's present subject.
@@ -102,9 +102,9 @@ pub spec fn vote_cast(tonight: Evening, minute: Int, arriving: Words?) -> Vote? 
   said = try arriving
   scene = try tonight.scene_at(minute)
   if scene.subject is not :house(_) or tonight.is_whistling(minute) { return none }
-  match said.gist() {
-    some(:keep) => :keep
-    some(:let_go) => :sell
+  match said {
+    :saying(:keep) => :keep
+    :saying(:sell) => :sell
     else => none
   }
 }
