@@ -9,7 +9,6 @@ import ./page { Page, Paragraph }
 import ./story/epilogue
 import ./story/telling
 import ./transcript
-import ./wishes
 import ./words { Saying, Words, plain_words, wording }
 
 // One try for each quiet moment. With no limit, repeating a saying all evening would beat aiming
@@ -244,7 +243,7 @@ fn Game.say(edit self, typed: Str, edit page: Page) {
   spoken = understand(typed)
   if spoken is :saying(saying) and @refusal(saying) is some(reason) { return page.tell(reason) }
   page.tell("You say: \"{spoken.text()}\" (It will land at {on_clock(@call.now() + delay)}.)")
-  if spoken is :own(text) and wishes.wish_in(text) == :unclear {
+  if spoken.sounds_like_a_vote() {
     page.tell("(That won't count as a vote. If you meant one, SAY KEEP or SAY SELL.)")
   }
 

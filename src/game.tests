@@ -324,27 +324,74 @@ test "words of your own are sent whole, as you typed them" {
   expect game.call.said[20] == :own(remark)
 }
 
-test "the house doesn't go against what you said in your own words" {
-  (remark, outcome) = each(
-    ("No selling", "The house is kept"),
-    ("I love that house, keep it", "The house is kept"),
-    ("I'm sorry, but sell", "The house is sold"),
-    ("Don't worry - sell it", "The house is sold"),
-    ("Can't we keep it?", "The offer lapses"),
-    ("Selling would be a mistake", "The offer lapses"),
-    ("Please let Mum go on living there", "The offer lapses"),
-    ("Save me some peas", "The offer lapses"),
-  )
+const no_vote_notice = "(That won't count as a vote. If you meant one, SAY KEEP or SAY SELL.)"
 
-  ending = first_evening().enter("wait until 21:15; say {remark}; sleep")
-  expect between(ending, "AFTERWARDS ", "THE END").starts_with(outcome)
+// Checks what comes of a remark about keeping or selling that's timed to land in the final vote.
+fn expect_no_vote_from(remark: Str) {
+  var game = first_evening()
+  sending = game.enter("wait until 21:12; say {remark}")
+  expect sending.starts_with("You say: \"{remark}\" (It will land at 21:32.) {no_vote_notice}")
+
+  ending = game.enter("sleep")
+  expect between(ending, "> 21:32 Kit: {remark} ", " 21:35 Ros")
+    == "21:32 Mum: I shan't guess at that, love. If it's a vote, can you give us a plain keep or sell?"
+  expect not ending.contains("KIT:")
+  expect ending.contains("AFTERWARDS The offer lapses.")
 }
 
-test "you're told at once if words about keeping or selling won't count" {
+test "the house isn't decided by a guess at your own words" {
+  expect_no_vote_from(
+    each(
+      "Keep the memories. Take the offer",
+      "You want to sell. I disagree",
+      "Sell it, over my dead body",
+      "Please don't sell",
+      "No selling",
+      "I love that house, keep it",
+      "I'm sorry, but sell",
+      "Don't worry - sell it",
+      "Can't we keep it?",
+      "Selling would be a mistake",
+      "Please let Mum go on living there",
+      "Save me some peas",
+    )
+  )
+}
+
+test "words of your own leave an earlier vote standing" {
+  ending = first_evening()
+    .enter("wait until 18:45; say sell; wait until 21:12; say Please don't sell; sleep")
+
+  expect ending.contains("19:05 (Pip, who is keeping score, writes KIT: SELL")
+  expect not ending.contains("KIT: KEEP")
+  expect ending.contains("AFTERWARDS The house is sold.")
+}
+
+test "a real vote isn't taken for a repeat of your own words" {
+  ending = first_evening().enter("wait until 21:12; say Please don't sell; say keep; sleep")
+  expect ending.contains(
+    "21:33 Ros: There. Kit says keep the house. Sense, from two hundred million miles away. "
+      + "21:33 (Pip, who is keeping score, writes KIT: KEEP"
+  )
+
+  expect not ending.contains("still going on")
+  expect ending.contains("AFTERWARDS The house is kept")
+}
+
+test "on another subject, your own keep gets the notice, and can still be a happy accident" {
+  var game = first_evening()
+  expect game.enter("say Keep the mustard").contains(no_vote_notice)
+  expect game.enter("wait 40").contains(
+    "17:40 Mum: Keep the mustard? Well, if it means that much to you, love. "
+      + "17:40 (The mustard is lifted onto the mantelpiece"
+  )
+}
+
+test "you're told at once that words about keeping or selling won't count" {
   (remark, is_warned) = each(
     ("Why not sell it?", true),
     ("Sell it and split the money", true),
-    ("Sell the house", false),
+    ("Sell the house", true),
     ("I love you all", false),
     ("keep", false),
   )
@@ -426,16 +473,4 @@ test "Mum doesn't agree that it was Dad's when you haven't said so" {
   page = first_evening().enter("say Keep the house; wait 40")
   expect page.contains("Kit: Keep the house") and not page.contains("It was!")
   expect page.contains("The mustard is lifted onto the mantelpiece")
-}
-
-test "the house isn't decided by a guess at your own words" {
-  remark = each(
-    "Keep the memories. Take the offer",
-    "You want to sell. I disagree",
-    "Sell it, over my dead body",
-    "Please don't sell",
-  )
-
-  ending = first_evening().enter("wait until 21:12; say {remark}; sleep")
-  expect ending.contains("AFTERWARDS The offer lapses.")
 }

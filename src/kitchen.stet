@@ -11,7 +11,7 @@ import ./words { Gist, Words }
 pub type Kitchen {
   pub readonly tonight: Evening,
   pub readonly mended: List<Relative> = [],
-  pub readonly vote: Vote? = none,  // The last thing that they took Kit to want for the house.
+  pub readonly vote: Vote? = none,  // The last keep or sell that Kit said about the house.
   pub readonly happy_accidents: List<Trifle> = [],
   answered: List<(Subject, Gist?)> = [],  // The family doesn't make the same reply twice.
 }
@@ -60,6 +60,14 @@ pub fn Kitchen.live(edit self, minute: Size, arriving: Words?) -> Beat {
 
   // The family remembers nothing of words that the kettle drowned, or that came after bedtime.
   claim if arriving is none or @tonight.is_whistling(minute) or @tonight.scene_at(minute) is none {
+    identical(self, old self)
+  }
+
+  // Nor does it remember loose talk of keeping or selling the house, so a real vote is no repeat.
+  claim if arriving is some(said)
+      and said.sounds_like_a_vote()
+      and @tonight.scene_at(minute) is some(scene)
+      and scene.subject is :house(_) {
     identical(self, old self)
   }
 
@@ -114,6 +122,9 @@ spec fn is_reply_on(subject: Subject, before: Kitchen, arrival: Arrival) -> Bool
   understood = arrival.words.gist()
   is_repeat = before.answered.has((subject, understood))
   match (subject, understood) {
+    (:house(_), _) if arrival.words.sounds_like_a_vote() => {
+      arrival.reply == [replies.on_doubtful_vote()]
+    }
     (:house(_), _) if is_repeat => line == replies.on_repetition("house")
     (:house(_), some(gist)) => line == replies.on_house(gist)
     (:house(_), none) => line == replies.on_something_unclear("house")
@@ -182,10 +193,11 @@ fn Kitchen.hear(edit self, minute: Size, said: Words) -> Arrival {
 fn drowned(text: Str) -> Text { "...eeeeeeEEEEEE... {text.words().last() else ""}" }
 
 fn Kitchen.reply(edit self, subject: Subject, said: Words) -> List<Line> {
+  if subject is :house(_) and said.sounds_like_a_vote() { return [replies.on_doubtful_vote()] }
   is_repeat = @answered.has((subject, said.gist()))
   @answered.push_unique((subject, said.gist()))
   match subject {
-    :house(_) => @reply_on_house(said.gist(), is_repeat)
+    :house(_) => @reply_on_house(said, is_repeat)
     :trifle(trifle) => @reply_on_trifle(trifle, said, is_repeat)
     :quiet(relative, _) => @reply_in_quiet(relative, said)
   }
@@ -202,14 +214,14 @@ fn Kitchen.reply_in_quiet(edit self, relative: Relative, said: Words) -> List<Li
   [replies.in_quiet(relative, said.gist())]
 }
 
-fn Kitchen.reply_on_house(edit self, understood: Gist?, is_repeat: Bool) -> List<Line> {
-  var reply: List<Line> = match understood {
+fn Kitchen.reply_on_house(edit self, said: Words, is_repeat: Bool) -> List<Line> {
+  var reply: List<Line> = match said.gist() {
     _ if is_repeat => [replies.on_repetition("house")]
     some(gist) => [replies.on_house(gist)]
     none => [replies.on_something_unclear("house")]
   }
 
-  if as_vote(understood) is some(vote) and @vote != vote {
+  if as_vote(said) is some(vote) and @vote != vote {
     @vote = vote
     reply.push(peace.tally(vote))
   }
@@ -217,10 +229,10 @@ fn Kitchen.reply_on_house(edit self, understood: Gist?, is_repeat: Bool) -> List
   reply
 }
 
-table as_vote(gist: Gist?) -> Vote? {
-  some(:keep)   => :keep
-  some(:let_go) => :sell
-  _             => none
+table as_vote(said: Words) -> Vote? {
+  :saying(:keep) => :keep
+  :saying(:sell) => :sell
+  _              => none
 }
 
 fn Kitchen.reply_on_trifle(edit self, trifle: Trifle, said: Words, is_repeat: Bool) -> List<Line> {

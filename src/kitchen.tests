@@ -173,7 +173,8 @@ test "only what lands on the house is a vote, and the last one counts" {
   expect kitchen.vote is none
   expect kitchen.answer(270, :saying(:keep)).contains("KIT: KEEP")
   expect kitchen.answer(271, :saying(:sell)).contains("KIT: SELL")
-  expect kitchen.answer(272, :own("don't sell")).contains("KIT: KEEP")
+  expect not kitchen.answer(272, :own("don't sell")).contains("KIT:") and kitchen.vote == :sell
+  expect kitchen.answer(273, :saying(:keep)).contains("KIT: KEEP")
   _ = kitchen.live(279, :saying(:miss))
   expect kitchen.live(280, :saying(:sell)).talk[0].words.starts_with("Kit says keep")
   expect kitchen.vote == :keep
@@ -183,8 +184,6 @@ test "a vote counts in every talk about the house, unless the kettle drowns it" 
   (said, vote, tally) = each(
     (Words.saying(:keep), Vote.keep, "KIT: KEEP"),
     (Words.saying(:sell), Vote.sell, "KIT: SELL"),
-    (Words.own("Please don't sell"), Vote.keep, "KIT: KEEP"),
-    (Words.own("Let it go"), Vote.sell, "KIT: SELL"),
   )
 
   // On this evening, the kettle boils during a talk about the house.
@@ -206,6 +205,22 @@ test "a vote counts in every talk about the house, unless the kettle drowns it" 
   }
 
   expect talks_voted_in.size == 5 and drowned_votes > 0
+}
+
+test "in every talk about the house, your own words for keep or sell get a request for a plain one" {
+  said = Words.own(each("Please don't sell", "Let it go", "Sorry, why not sell it?"))
+  earlier = each(Saying.keep, Saying.sell, Saying.miss)
+  tonight = Evening(3)
+  for scene in tonight.scenes.filter(scene => scene.subject is :house(_)) {
+    var kitchen = Kitchen(tonight)
+    _ = kitchen.live(scene.start, :saying(earlier))
+    before = copy kitchen
+    for minute in scene.start + 1..scene.end {
+      expected = if tonight.is_whistling(minute) { "SPEAK UP" } else { "a plain keep or sell?" }
+      expect kitchen.answer(minute, said).contains(expected)
+      expect kitchen == before
+    }
+  }
 }
 
 // The subject of a line that somebody speaks, looked up in the scripts and not in the timetable.

@@ -1,5 +1,7 @@
-// How the player's own words vote. Each sentence is built from what it means, by putting a request
-// in the place of the @ in a frame.
+// How the player's own words about keeping and selling are understood. Each sentence is built from
+// what it means, by putting a request in the place of the @ in a frame.
+import ./evening { Evening }
+import ./kitchen { Kitchen }
 import ./words { Gist, Words }
 
 data Request { text: Text, asks: Gist, opposite: Gist }
@@ -41,7 +43,7 @@ const refusing: List<Text> = [
   "Sorry, we can’t @",
 ]
 
-test "a plain request is a vote for it, and a plain refusal is a vote against" {
+test "a plain request is a wish for it, and a plain refusal is a wish for the opposite" {
   request = each_request()
   for frame in asking {
     expect (frame, request.heard_in(frame)) == (frame, some(request.asks))
@@ -91,16 +93,26 @@ test "however it's put, a wish is never taken for its opposite" {
   }
 }
 
-test "words that ask for both are no vote" {
+test "words that ask for both are taken for neither" {
   (first, second) = each(("keep it", "sell it"), ("let it go", "don't let it go"))
   expect Words.own(each("{first}. {second}", "{second}, or {first}")).gist() is none
 }
 
 // English has more ways to refuse than could be listed, and any strange word might be one.
-test "a request with an unknown word beside it is no vote" (number: u32) {
+test "a request with an unknown word beside it is taken for no wish" (number: u32) {
   request = each_request()
   strange = "un{number}"
   for frame in ["{strange} @", "I {strange} want to @", "@ {strange}", "Never @ {strange}"] {
     expect (frame, request.heard_in(frame)) == (frame, none)
+  }
+}
+
+test "however it's put, a wish in your own words casts no vote, and nobody says that it has" {
+  request = each_request()
+  var kitchen = Kitchen(Evening(1))
+  for frame in asking + refusing + roundabout_refusals + roundabout_requests {
+    arrival = kitchen.live(272, :own(frame.replace("@", request.text))).arrival else panic("lost")
+    expect arrival.reply is [line] and line.words.ends_with("a plain keep or sell?")
+    expect kitchen.vote is none
   }
 }

@@ -1,7 +1,8 @@
-// Finds what the player wants done with the house, in words of their own.
+// Finds a wish to keep or sell something, in words of the player's own. It's only a guess, so it
+// chooses the reply on a trifle or in a quiet moment, and never decides the house.
 //
 // English has endless ways to refuse something, so this doesn't look for them. It accepts a request
-// only if it knows all the words around it, since no vote is better than the wrong one.
+// only if it knows all the words around it.
 import ./family { Vote }
 import ./words { clauses, is_negation }
 

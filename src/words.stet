@@ -46,10 +46,19 @@ pub fn Words.text(self) -> Text {
 }
 
 pub fn Words.gist(self) -> Gist? {
+  // No guess at a keep or a sell gets past the notice, or is announced as Kit's choice for the
+  // house.
+  claim if self is :own(_) and result is some(:keep | :let_go) { @sounds_like_a_vote() }
+
   match self {
     :saying(saying) => saying.gist
     :own(text) => guess_gist(text)
   }
+}
+
+// Whether these are words of Kit's own about keeping or selling, which never count as a vote.
+pub fn Words.sounds_like_a_vote(self) -> Bool {
+  self is :own(text) and wishes.wish_in(text) is not none
 }
 
 // The text's words in lower case, with no punctuation, so that "Don't!" becomes "dont".
@@ -76,7 +85,7 @@ pub fn is_negation(word: Str) -> Bool {
     or word is "isnt" | "arent" | "mustnt" | "shouldnt" | "wouldnt" | "couldnt"
 }
 
-// A plain wish for the house outweighs any feelings that come with it.
+// A plain wish to keep or sell outweighs any feelings that come with it.
 fn guess_gist(text: Str) -> Gist? {
   match wishes.wish_in(text) {
     some(:plain(:keep)) => :keep
@@ -121,7 +130,7 @@ test "each grievance has one answer" {
   expect Saying.all.count(saying => saying.answers == grievance) == 1
 }
 
-test "a refusal to sell is never taken for a vote to sell, nor the other way round" {
+test "a refusal to sell is never taken for a wish to sell, nor the other way round" {
   refusal = each(
     "do not",
     "don't",

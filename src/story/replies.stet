@@ -14,6 +14,11 @@ pub table on_house(gist: Gist) -> Line {
   :love   => mum("We're all fond of the house, love. That's the trouble. Is that a keep or a sell?")
 }
 
+// This fits whether or not Kit has voted already.
+pub fn on_doubtful_vote() -> Line {
+  mum("I shan't guess at that, love. If it's a vote, can you give us a plain keep or sell?")
+}
+
 pub table on_trifle(trifle: Trifle, gist: Gist) -> Line {
   :mustard   | :keep   => mum("It was! He had it on everything. Fancy Kit remembering his mustard.")
   :mustard   | :let_go => ros("Thank you. It takes a scientist to stand up to a condiment.")
