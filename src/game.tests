@@ -358,6 +358,10 @@ test "the house isn't decided by a guess at your own words" {
   )
 }
 
+test "a question about keeping or selling is no vote" {
+  expect_no_vote_from(each("Sell?", "keep it?"))
+}
+
 test "words of your own leave an earlier vote standing" {
   ending = first_evening()
     .enter("wait until 18:45; say sell; wait until 21:12; say Please don't sell; sleep")
