@@ -268,6 +268,9 @@ fn Game.tries_left(self, saying: Saying) -> Int? {
 
 // A saying can be named, or called by its keepsake, or typed out. Anything else goes as it stands.
 fn understand(typed: Str) -> Words {
+  // A question is never a vote.
+  claim if typed.has('?') { result is not :saying(:keep | :sell) }
+
   key = key_words(typed)
   for saying in Saying.all {
     if key == key_words(saying.name) or key == key_words(wording(saying)) { return :saying(saying) }

@@ -297,6 +297,15 @@ test "each saying is understood by its name and by its wording" {
   expect understand(each(copy saying.name, copy wording(saying))) == :saying(saying)
 }
 
+test "a question mark anywhere makes keep or sell your own words, and no other saying" {
+  saying = each(Saying.all)
+  name = each(copy saying.name, copy wording(saying))
+  frame = each("@?", "?@", "@?!", "@ ? to Mum", "to Ros: @?", "@？", "¿@", "@‽")
+  typed = frame.replace("@", name)
+  expected: Words = if saying is :keep | :sell { :own(typed) } else { :saying(saying) }
+  expect understand(typed) == expected
+}
+
 test "each keepsake's title stands for its saying" {
   (title, name) = each(
     ("sandwich tin", "tin"),
