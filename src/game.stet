@@ -266,21 +266,30 @@ fn Game.tries_left(self, saying: Saying) -> Int? {
   tries_per_saying - @call.said.count(spoken => spoken == :saying(saying))
 }
 
-// A saying can be named, or called by its keepsake, or typed out. Anything else goes as it stands.
+// Anything that isn't a saying goes as it stands.
 fn understand(typed: Str) -> Words {
   // A question is never a vote.
   claim if typed.has('?') { result is not :saying(:keep | :sell) }
 
-  key = key_words(typed)
+  match saying_called(key_words(typed)) {
+    some(:keep | :sell) if has_question_mark(typed) => :own(unquoted(typed))
+    some(saying) => :saying(saying)
+    none => :own(unquoted(typed))
+  }
+}
+
+// A saying can be named, or called by its keepsake, or typed out.
+fn saying_called(key: List<Text>) -> Saying? {
   for saying in Saying.all {
-    if key == key_words(saying.name) or key == key_words(wording(saying)) { return :saying(saying) }
+    if key == key_words(saying.name) or key == key_words(wording(saying)) { return saying }
   }
 
-  for keepsake in Keepsake.all {
-    if key == key_words(keepsake.title) { return :saying(keepsake.gives) }
-  }
+  Keepsake.all.first_where(keepsake => key == key_words(keepsake.title))?.gives
+}
 
-  :own(unquoted(typed))
+// Other keyboards have other question marks.
+fn has_question_mark(typed: Str) -> Bool {
+  typed.has('?') or typed.chars.any(char => char is '？' | '¿' | '؟' | '‽' | '⁇' | '⁈' | '⁉' | '❓')
 }
 
 // Drops quotation marks that enclose the whole remark, where the closing one is optional.
