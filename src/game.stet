@@ -284,7 +284,12 @@ fn saying_called(key: List<Text>) -> Saying? {
     if key == key_words(saying.name) or key == key_words(wording(saying)) { return saying }
   }
 
-  Keepsake.all.first_where(keepsake => key == key_words(keepsake.title))?.gives
+  // Mum asks "keep it, or let it go?", so these answers are names too. A key has no "the".
+  match key {
+    ["keep", "it" | "house"] => :keep
+    ["sell", "it" | "house"] | ["let", "it", "go"] => :sell
+    else => Keepsake.all.first_where(keepsake => key == key_words(keepsake.title))?.gives
+  }
 }
 
 // Other keyboards have other question marks.

@@ -52,10 +52,10 @@ test "each command takes its time" {
 
 test "a saying can be named or typed out, and other words go as they are" {
   var game = first_evening()
-  _ = game.enter("say SELL; say keep it it was dads; \"Keep the house.\"")
+  _ = game.enter("say SELL; say keep it it was dads; \"Keep the old house.\"")
   expect game.call.said[20] == :saying(:sell)
   expect game.call.said[21] == :saying(:keep)
-  expect game.call.said[22] == :own("Keep the house.")
+  expect game.call.said[22] == :own("Keep the old house.")
 }
 
 test "nothing can be recalled" {
@@ -371,6 +371,39 @@ test "a question about keeping or selling is no vote" {
   expect_no_vote_from(each("Sell?", "keep it?"))
 }
 
+test "a plain answer to Mum's question is the saying, and decides the house" {
+  (remark, landed, outcome) = each(
+    ("Keep it!", "Keep it, it was Dad's.", "kept"),
+    ("let it go", "Let it go. It's done its job.", "sold"),
+    ("Sell the house", "Let it go. It's done its job.", "sold"),
+  )
+
+  var game = first_evening()
+  expect not game.enter("wait until 21:12; say {remark}").contains("won't count")
+  ending = game.enter("sleep")
+  expect ending.contains("> 21:32 Kit: {landed}")
+  expect ending.contains("AFTERWARDS The house is {outcome}")
+}
+
+fn each_name_of_a_vote() -> (Text, Saying) {
+  if each(true, false) { return (each("keep", "keep it", "keep the house"), :keep) }
+  (each("sell", "sell it", "sell the house", "let it go"), :sell)
+}
+
+test "the other names of keep and sell are matched as any name is, unless they're questions" {
+  (name, saying) = each_name_of_a_vote()
+  typed = each("@", "@!", "\"@.\"", "@ to Mum", "to Aunt Ros: @").replace("@", name)
+  expect understand(each(copy typed, typed.upper_ascii())) == :saying(saying)
+  expect understand("{typed}?") is :own(_)
+}
+
+test "a name of keep or sell with any more words is no vote" (number: u32) {
+  (name, _) = each_name_of_a_vote()
+  more = each("un{number}", "don't", "please", "no", "Mum", "or sell it", "or keep it")
+  typed = each("{more} {name}", "{name} {more}", "{name}. {more}", "{more}, {name}")
+  expect understand(typed) == :own(typed)
+}
+
 test "words of your own leave an earlier vote standing" {
   ending = first_evening()
     .enter("wait until 18:45; say sell; wait until 21:12; say Please don't sell; sleep")
@@ -404,7 +437,8 @@ test "you're told at once that words about keeping or selling won't count" {
   (remark, is_warned) = each(
     ("Why not sell it?", true),
     ("Sell it and split the money", true),
-    ("Sell the house", true),
+    ("Sell the old house", true),
+    ("Sell the house", false),
     ("I love you all", false),
     ("keep", false),
   )
@@ -483,7 +517,7 @@ test "'sleep until 19:00' doesn't throw the evening away, and the airlock isn't 
 }
 
 test "Mum doesn't agree that it was Dad's when you haven't said so" {
-  page = first_evening().enter("say Keep the house; wait 40")
-  expect page.contains("Kit: Keep the house") and not page.contains("It was!")
+  page = first_evening().enter("say Keep the old house; wait 40")
+  expect page.contains("Kit: Keep the old house") and not page.contains("It was!")
   expect page.contains("The mustard is lifted onto the mantelpiece")
 }
