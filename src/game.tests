@@ -367,6 +367,19 @@ test "the house isn't decided by a guess at your own words" {
   )
 }
 
+test "any form of the words keep, sell or let go gets the notice" {
+  expect_no_vote_from(
+    each(
+      "I want it sold",
+      "It should be kept",
+      "Mum keeps the house",
+      "Nobody sells that house",
+      "It's not for sale",
+      "I'm for letting it go",
+    )
+  )
+}
+
 test "a question about keeping or selling is no vote" {
   expect_no_vote_from(each("Sell?", "keep it?"))
 }
@@ -440,6 +453,7 @@ test "you're told at once that words about keeping or selling won't count" {
     ("Sell the old house", true),
     ("Sell the house", false),
     ("I love you all", false),
+    ("Let's go and find the housekeeper", false),
     ("keep", false),
   )
 

@@ -23,6 +23,13 @@ pub fn wish_in(text: Str) -> Wish? {
   if is_in_doubt or votes.has(opposite(vote)) { :unclear } else { :plain(vote) }
 }
 
+// "I want it sold" has no wish that can be read, but the player may well mean it as a vote.
+pub fn speaks_of_keeping_or_selling(text: Str) -> Bool {
+  wish_in(text) is not none or clauses(text).any(clause => {
+    clause.any(word => other_forms.has(word)) or (clause.has("letting") and clause.has("go"))
+  })
+}
+
 fn mentions_a_vote(clause: [Text]) -> Bool {
   clause.any(word => vote_words.has(word)) or (clause.has("let") and clause.has("go"))
 }
@@ -101,6 +108,7 @@ table opposite(vote: Vote) -> Vote {
 fn word_set(listed: Str) -> Set<Text> { Set.of(listed.words().map(word => copy word)) }
 
 const vote_words = word_set("keep keeping save stays sell selling bin rid throw")
+const other_forms = word_set("keeps kept sells sold sale")
 const articles = word_set("the this that my our his dads mums")
 const openers = word_set("and but so oh well yes ok okay")
 const helper_verbs = word_set("am are be can could do have must shall should will would")

@@ -58,7 +58,7 @@ pub fn Words.gist(self) -> Gist? {
 
 // Whether these are words of Kit's own about keeping or selling, which never count as a vote.
 pub fn Words.sounds_like_a_vote(self) -> Bool {
-  self is :own(text) and wishes.wish_in(text) is not none
+  self is :own(text) and wishes.speaks_of_keeping_or_selling(text)
 }
 
 // The text's words in lower case, with no punctuation, so that "Don't!" becomes "dont".
