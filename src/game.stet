@@ -232,6 +232,8 @@ fn Game.add_sayings(self, edit page: Page) {
     limit = if @tries_left(saying) is some(left) { " ({left} left)" } else { "" }
     page.add("  say {saying.name.pad_end(12)}", "\"{wording(saying)}\"{limit}")
   }
+
+  page.add("", telling.how_to_vote)
 }
 
 fn Game.say(edit self, typed: Str, edit page: Page) {

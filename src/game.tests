@@ -535,3 +535,11 @@ test "Mum doesn't agree that it was Dad's when you haven't said so" {
   expect page.contains("Kit: Keep the old house") and not page.contains("It was!")
   expect page.contains("The mustard is lifted onto the mantelpiece")
 }
+
+test "the opening, the list of sayings and help all say how to vote" {
+  (new_game, opening) = Game.start(1)
+  var game = new_game
+  for page in [opening.text().words().list().join(" "), game.enter("say"), game.enter("help")] {
+    expect page.contains("SAY KEEP and SAY SELL are how you vote")
+  }
+}

@@ -2,6 +2,10 @@
 import /src/habitat { minutes_for }
 import /src/page { Page }
 
+pub const how_to_vote =
+  "SAY KEEP and SAY SELL are how you vote, if they land in talk about the house. "
+    + "Words of your own never vote."
+
 pub fn add_introduction(edit page: Page, evening_number: Int) {
   page.tell("WHEN THIS REACHES YOU (evening {evening_number})")
   page.tell(
@@ -39,6 +43,7 @@ pub fn add_help(edit page: Page) {
 
   for (usage, meaning) in commands { page.add("  {usage.pad_end(16)}", meaning) }
 
+  page.tell(how_to_vote)
   page.tell(
     "The kitchen's lines show the time when they were spoken. To land words at 18:50, say them "
       + "at 18:30, while you're still hearing 18:10."
