@@ -94,6 +94,18 @@ test "a keepsake gives you something to say, three times" {
   expect game.call.said.count(spoken => spoken == :saying(:tin)) == 3
 }
 
+test "you're told of the three tries before they run out" {
+  var game = first_evening()
+  found = game.enter("go bunk; unpack")
+  expect found.contains("You can say it only three times")
+  expect game.enter("say tin").contains("(You have two tries left for that.)")
+  expect game.enter("say tin").contains("(You have one try left for that.)")
+  expect game.enter("say tin").contains("(You have no tries left for that.)")
+  expect game.enter("say tin").contains("as many times as you can mean it. [It's 17:32.")
+  expect between(game.enter("unpack"), "SAY LETTER", "[It's").contains("only three times")
+  expect game.enter("help").contains("only three times")
+}
+
 test "every saying and every card can be found" {
   var game = first_evening()
   expect not game.enter("tend; tend").contains("SAY LABEL")
