@@ -76,6 +76,11 @@ pub fn Game.play(edit self, command: Command) -> Page {
   // What the player says is sent once, at once, and takes a minute, unless it's refused.
   claim if command is :say(typed) { sends(typed, old @home, old @call.said, @call.said) }
 
+  // Whenever a limited saying is sent, the page says truly how many tries are left.
+  claim if command is :say(_) {
+    shows_tries_left(result.paragraphs, @call.said, old @call.now())
+  }
+
   // Nothing is sent unless the player says it.
   claim if command is not :say(_) { is_silent_since(old @call, @call) }
 
@@ -150,6 +155,17 @@ spec fn sends(typed: Str, home: Habitat, before: [Words?], after: [Words?]) -> B
   }
 
   if is_allowed { after == before + [some(spoken)] } else { after == before }
+}
+
+spec fn shows_tries_left(page: [Paragraph], said: [Words?], minute: Int) -> Bool {
+  some(some(:saying(saying))) = said.get(minute) else return true
+  if saying.answers is none { return true }
+  match times_said(said, saying) {
+    1 => page.has(Paragraph { margin: "", text: "(You have two tries left for that.)" })
+    2 => page.has(Paragraph { margin: "", text: "(You have one try left for that.)" })
+    3 => page.has(Paragraph { margin: "", text: "(You have no tries left for that.)" })
+    else => false
+  }
 }
 
 spec fn is_silent_since(before: Call, after: Call) -> Bool {

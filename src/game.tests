@@ -106,6 +106,50 @@ test "you're told of the three tries before they run out" {
   expect game.enter("help").contains("only three times")
 }
 
+const whole_search =
+  "go bunk;unpack;unpack;go store;unpack;unpack;go cupola;unpack;unpack;greenhouse;tend;tend;tend"
+
+fn mentions_a_limit(page: Str) -> Bool {
+  ["three times", "tries", "try left"].any(phrase => page.contains(phrase))
+}
+
+test "finding a saying gives its limit exactly when a fourth sending would be refused" {
+  var game = first_evening(), limited = 0, unlimited = 0
+  for line in whole_search.split(';') {
+    page = game.enter(line)
+    (_, some(offer)) = page.cut_text("Now you can SAY ") else continue
+    sendings = List.filled_by(4, _ => game.enter("say {offer.cut(':').0}"))
+    if sendings[3].starts_with("You say") {
+      unlimited += 1
+      expect not mentions_a_limit(page) and not sendings.any(sending => mentions_a_limit(sending))
+    } else {
+      limited += 1
+      expect offer.contains("You can say it only three times")
+    }
+  }
+
+  expect (limited, unlimited) == (6, 1)
+}
+
+test "in any order, each sending gives that saying's own count, once, or no count if it has none" (
+  sayings: List<Saying>,
+) {
+  var game = first_evening(), sent = Map<Saying, Int>()
+  _ = game.enter(whole_search)
+  for saying in sayings.first_items(100) {
+    page = game.enter("say {saying.name}")
+    if not page.starts_with("You say") { continue }
+    if saying is :keep | :sell | :sorry | :miss | :drawing {
+      expect not mentions_a_limit(page)
+      continue
+    }
+
+    left = ["two tries", "one try", "no tries"][sent.get(saying) else 0]
+    expect page.contains("(You have {left} left for that.)") and page.count("left for that") == 1
+    sent.increment(saying)
+  }
+}
+
 test "every saying and every card can be found" {
   var game = first_evening()
   expect not game.enter("tend; tend").contains("SAY LABEL")
