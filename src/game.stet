@@ -256,6 +256,7 @@ fn Game.say(edit self, typed: Str, edit page: Page) {
   require not @is_over()
   claim shows_news(page.paragraphs, @call, old @call.now())
   claim sends(typed, @home, old @call.said, @call.said)
+  claim shows_tries_left(page.paragraphs, @call.said, old @call.now())
 
   if is_wordless(typed) { return @add_sayings(edit page) }
   spoken = understand(typed)
@@ -266,6 +267,10 @@ fn Game.say(edit self, typed: Str, edit page: Page) {
   }
 
   @call.pass_minute(spoken)
+  if spoken is :saying(saying) and @tries_left(saying) is some(left) {
+    page.tell(telling.tries_left(left))
+  }
+
   @add_news(edit page)
 }
 
@@ -278,9 +283,8 @@ fn Game.refusal(self, saying: Saying) -> Text? {
   none
 }
 
-// There's no limit on a saying that can't mend anything.
 fn Game.tries_left(self, saying: Saying) -> Int? {
-  if saying.answers is none { return none }
+  if not saying.is_limited() { return none }
   tries_per_saying - @call.said.count(spoken => spoken == :saying(saying))
 }
 

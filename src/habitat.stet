@@ -104,6 +104,10 @@ fn Habitat.find(edit self, keepsake: Keepsake, edit page: Page) {
   page.tell(
     "Now you can SAY {keepsake.gives.name.upper_ascii()}: \"{words.wording(keepsake.gives)}\""
   )
+
+  if keepsake.gives.is_limited() {
+    page.tell("You can say it only three times, so aim it well.")
+  }
 }
 
 pub fn Habitat.look(self, edit page: Page) {

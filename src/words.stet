@@ -21,6 +21,9 @@ pub table Saying | gist: Gist | answers: Grievance? {
   label          | :thanks    | :beans
 }
 
+// There's no limit on how often a saying can be sent, unless it can mend a quarrel.
+pub fn Saying.is_limited(self) -> Bool { @answers is not none }
+
 // None of these names what it's about, so each can be taken for a remark about anything.
 pub table wording(saying: Saying) -> Str {
   :keep      => "Keep it, it was Dad's."

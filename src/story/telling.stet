@@ -44,8 +44,18 @@ pub fn add_help(edit page: Page) {
   for (usage, meaning) in commands { page.add("  {usage.pad_end(16)}", meaning) }
 
   page.tell(how_to_vote)
+  page.tell("A keepsake's saying that could mend a quarrel can be said only three times.")
   page.tell(
     "The kitchen's lines show the time when they were spoken. To land words at 18:50, say them "
       + "at 18:30, while you're still hearing 18:10."
   )
+}
+
+// After a sending, which has used one of the three.
+pub type TriesLeft = Int where 0 <= it <= 2
+
+pub table tries_left(left: TriesLeft) -> Str {
+  0 => "(You have no tries left for that.)"
+  1 => "(You have one try left for that.)"
+  2 => "(You have two tries left for that.)"
 }
