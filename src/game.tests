@@ -190,6 +190,12 @@ test "the notes keep every sign of a habit that you've heard, under the right na
   }
 }
 
+test "reading your notes prints just what notes does, and takes no time" {
+  var game = first_evening()
+  expect game.enter("read notes") == first_evening().enter("notes")
+  expect game.call.now() == 20
+}
+
 // The kitchen's tests hold it to these same figures.
 test "Dad's cards give the true timings" {
   var game = first_evening()
