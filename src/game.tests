@@ -196,6 +196,17 @@ test "reading your notes prints just what notes does, and takes no time" {
   expect game.call.now() == 20
 }
 
+test "so does every way of looking at them, in every room" {
+  var game = first_evening()
+  _ = game.enter("go bunk; unpack; say tin; go {each(habitat.Room.all).name}")
+  notes = game.enter("notes")
+  for verb in ["read", "look at", "look", "l", "examine", "x", "open"] {
+    for noun in ["notes", "my notes", "the NOTES."] {
+      expect (verb, noun, game.enter("{verb} {noun}")) == (verb, noun, notes)
+    }
+  }
+}
+
 // The kitchen's tests hold it to these same figures.
 test "Dad's cards give the true timings" {
   var game = first_evening()
