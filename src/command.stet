@@ -34,7 +34,7 @@ pub fn parse(line: Str) -> Command {
     "look" | "l" | "examine" | "x" | "read" => parse_look(noun)
     "go" | "walk" | "enter" | "climb" => parse_go(noun)
     "unpack" => :chore(:unpack)
-    "open" => if rest.is_empty() or is_parcel(noun) { :chore(:unpack) } else { :examine(noun) }
+    "open" => if rest.is_empty() or is_parcel(noun) { :chore(:unpack) } else { look_at(noun) }
     "tend" | "water" => :chore(:tend)
     "notes" | "clues" | "hint" => :notes
     "inventory" | "i" | "talk" => :list_sayings
@@ -55,7 +55,11 @@ pub fn parse(line: Str) -> Command {
 fn is_parcel(name: Str) -> Bool { name is "parcel" | "parcels" | "crate" | "hatbox" | "box" }
 
 fn parse_look(name: Str) -> Command {
-  if name is "" | "around" | "room" { :look } else { :examine(name) }
+  if name is "" | "around" | "room" { :look } else { look_at(name) }
+}
+
+fn look_at(name: Str) -> Command {
+  if name == "notes" { :notes } else { :examine(name) }
 }
 
 fn parse_go(name: Str) -> Command {
