@@ -223,6 +223,34 @@ test "Dad's cards give the true timings" {
   }
 }
 
+test "help's example of timing comes true if you follow it" {
+  var game = first_evening()
+  help = game.enter("help")
+  expect help.contains(
+    "To land words at 18:50, say them at 18:30, while you're still hearing 18:10."
+  )
+
+  lands = between(help, "To land words at ", ",")
+  speak_at = between(help, "say them at ", ",")
+  hearing = between(help, "still hearing ", ".")
+  expect game.enter("wait until {speak_at}").contains("[It's {speak_at}. You're hearing {hearing}.")
+  expect game.enter("say Hello; wait 40").contains("> {lands} Kit: Hello")
+}
+
+test "each chore takes as long as help says" {
+  (usage, before, chore) = each(
+    ("Go to the", "look", "go bunk"),
+    ("Take out a keepsake", "go bunk", "unpack"),
+    ("Tend the beans", "look", "tend"),
+  )
+
+  var game = first_evening()
+  promised = between(game.enter("{before}; help"), usage, " minutes)")
+  start = game.call.now()
+  _ = game.enter(chore)
+  expect promised.ends_with("({game.call.now() - start}")
+}
+
 test "a chore that's begun in the last minute is finished before the ending" {
   page = first_evening().enter("go bunk; wait until 21:59; unpack")
   expect between(page, "Now you can SAY TIN", "The line goes quiet").contains("I crept out")
