@@ -164,6 +164,21 @@ test "every saying and every card can be found" {
   expect game.home.cards() == family.Relative.all
 }
 
+test "each room and parcel says that there's more to find exactly when there is" {
+  var game = first_evening()
+  for room in ["bunk", "store", "cupola"] {
+    expect game.enter("go {room}").contains("There's more here to UNPACK.")
+    expect game.enter("unpack").contains("There's something else underneath.")
+    expect game.enter("look").contains("There's more here to UNPACK.")
+    last = game.enter("unpack")
+    expect last.contains("Now you can SAY") and not last.contains("something else underneath")
+    expect not game.enter("look").contains("UNPACK")
+  }
+
+  expect game.enter("go greenhouse").contains("You could TEND the beans.")
+  expect game.enter("tend; tend").contains("something white down among the oldest stems")
+}
+
 test "the notes hold only what you've found and heard" {
   var game = Game.start(5).0
   expect not game.enter("notes").contains("JEAN")

@@ -69,15 +69,31 @@ fn Player.is_time_for(self, card: Card, lead: Int) -> Bool {
   0 <= @now() + 20 - (minutes_in(sign.margin) + lead) < 10
 }
 
-const search =
-  "go bunk;unpack;unpack;go store;unpack;unpack;go cupola;unpack;unpack;greenhouse;tend;tend;tend"
+// Whether the page that the command prints says that there's more to unpack.
+fn Player.is_told_of_more(edit self, line: Str) -> Bool {
+  start = @seen.size
+  @enter(line)
+  @seen[start..].any(paragraph => {
+    paragraph.text is "There's more here to UNPACK." | "There's something else underneath."
+  })
+}
+
+// Unpacks only for as long as the game says that there's more.
+fn Player.search(edit self) {
+  for room in ["bunk", "store", "cupola", "greenhouse"] {
+    var is_more = @is_told_of_more("go {room}")
+    while is_more { is_more = @is_told_of_more("unpack") }
+  }
+
+  for _ in 0..3 { @enter("tend") }
+}
 
 // Says each of the three things once, and returns how the evening ended.
 fn play_attentively(number: evening.Number, first_command: Str) -> Text {
   (game, opening) = Game.start(number)
   var player = Player { game, seen: opening.paragraphs }
   player.enter(first_command)
-  for line in search.split(';') { player.enter(line) }
+  player.search()
 
   var plans = Card.all.map(card => (card, player.lead(card), player.answer(card)))
   while not plans.is_empty() and not player.game.is_over() {
