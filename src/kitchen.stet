@@ -194,8 +194,9 @@ fn drowned(text: Str) -> Text { "...eeeeeeEEEEEE... {text.words().last() else ""
 
 fn Kitchen.reply(edit self, subject: Subject, said: Words) -> List<Line> {
   if subject is :house(_) and said.sounds_like_a_vote() { return [replies.on_doubtful_vote()] }
-  is_repeat = @answered.has((subject, said.gist()))
-  @answered.push_unique((subject, said.gist()))
+  answer = (subject, said.gist())
+  is_repeat = @answered.has(answer)
+  @answered.push_unique(answer)
   match subject {
     :house(_) => @reply_on_house(said, is_repeat)
     :trifle(trifle) => @reply_on_trifle(trifle, said, is_repeat)

@@ -50,6 +50,16 @@ if grep -q '.\{79\}' out; then echo 'a line is too wide for a terminal'; exit 1;
 expect_text 'THE END.'
 if grep -q "$(printf '\033')" out; then echo 'an escape was printed'; exit 1; fi
 
+# A speech as long, about keeping the house, that lands in the vote.
+{
+  printf 'wait until 21:12\nsay '
+  yes 'keep it.' | head -n 350000 | tr '\n' ' '
+  printf '\nread notes\nsleep\n'
+} | "$PROGRAM" --evening 1 > out
+expect_text "That won't count as a vote."
+expect_text "21:32  Mum: I shan't guess at that"
+expect_text 'The offer lapses.'
+
 "$PROGRAM" --help > out
 expect_text usage
 
