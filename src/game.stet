@@ -293,8 +293,12 @@ fn understand(typed: Str) -> Words {
   // A question is never a vote.
   claim if typed.has('?') { result is not :saying(:keep | :sell) }
 
+  // Nor does a remark sell the house if it may name a buyer.
+  claim if ends_in_a_listener(typed) { result is not :saying(:sell) }
+
   match saying_called(key_words(typed)) {
     some(:keep | :sell) if has_question_mark(typed) => :own(unquoted(typed))
+    some(:sell) if ends_in_a_listener(typed) => :own(unquoted(typed))
     some(saying) => :saying(saying)
     none => :own(unquoted(typed))
   }
@@ -327,12 +331,20 @@ fn unquoted(typed: Str) -> Str {
 
 // "The tin to Mum" is just the tin, since everybody hears everything.
 fn key_words(text: Str) -> List<Text> {
-  key = plain_words(text).filter(word => word is not "the" | "aunt")
+  key = telling_words(text)
   match key {
     ["to", name, ..] if is_listener(name) => key[2..]
     [.., "to", name] if is_listener(name) => key[..key.size - 2]
     else => key
   }
+}
+
+fn ends_in_a_listener(text: Str) -> Bool {
+  telling_words(text) is [.., "to", name] and is_listener(name)
+}
+
+fn telling_words(text: Str) -> List<Text> {
+  plain_words(text).filter(word => word is not "the" | "aunt")
 }
 
 fn is_listener(name: Str) -> Bool {

@@ -521,8 +521,16 @@ fn each_name_of_a_vote() -> (Text, Saying) {
 
 test "the other names of keep and sell are matched as any name is, unless they're questions" {
   (name, saying) = each_name_of_a_vote()
-  typed = each("@", "@!", "\"@.\"", "@ to Mum", "to Aunt Ros: @").replace("@", name)
-  expect understand(each(copy typed, typed.upper_ascii())) == :saying(saying)
+  frame = each("@", "@!", "\"@.\"", "@ to Mum", "to Aunt Ros: @")
+  typed = frame.replace("@", name)
+  cased = each(copy typed, typed.upper_ascii())
+  expected: Words = if saying is :sell and frame == "@ to Mum" {
+    :own(cased)
+  } else {
+    :saying(saying)
+  }
+
+  expect understand(cased) == expected
   expect understand("{typed}?") is :own(_)
 }
 
@@ -619,15 +627,33 @@ fn each_listener() -> Text {
   each("Mum", "Jean", "Gran", "Davy", "David", "Ros", "Aunt Ros", "Rosalind", "Pip", "Philippa")
 }
 
-test "naming a listener makes no difference to which saying is meant" {
+test "naming a listener makes no difference to which saying is meant, unless it may be a buyer" {
   (saying, listener) = (each(Saying.all), each_listener())
   for typed in [
     "{saying.name} to {listener}",
     "to {listener}: {saying.name}",
     "\"{wording(saying)}\" to {listener}",
   ] {
-    expect (typed, understand(typed)) == (typed, Words.saying(saying))
+    may_name_a_buyer = saying is :sell and not typed.starts_with("to ")
+    expected: Words = if may_name_a_buyer { :own(typed) } else { :saying(saying) }
+    expect (typed, understand(typed)) == (typed, expected)
   }
+}
+
+test "selling to somebody is no vote" {
+  expect_no_vote_from(each("sell it to Davy", "sell to Davy", "let it go to Pip"))
+}
+
+test "no name of sell that ends in a listener is the saying, and each gets the notice" {
+  name = each("sell", "sell it", "sell the house", "let it go", "Let it go. It's done its job.")
+  frame = each("@ to #", "@, TO #!", "to Mum: @ to #")
+  spoken = understand(frame.replace("@", name).replace("#", each_listener()))
+  expect spoken is :own(_) and spoken.sounds_like_a_vote()
+}
+
+test "a keep that's addressed to somebody still keeps the house" {
+  ending = first_evening().enter("wait until 21:12; say keep to Mum; sleep")
+  expect ending.contains("AFTERWARDS The house is kept")
 }
 
 test "a command that names a listener, and has no words for them, sends nothing" {
