@@ -90,5 +90,5 @@ are about commands that finish, and don't cover running out of memory.
 
 ## The code
 src/call.stet keeps the delay, between src/kitchen.stet on Earth and src/game.stet on Mars.
-src/evening.stet draws the timetable, src/wishes.stet finds a keep or a sell in your own words, and
+src/evening.stet draws the timetable, src/leanings.stet finds a keep or a sell in your own words, and
 src/story/ has the writing. NOTES.md has the finer rules.

@@ -1,7 +1,7 @@
 // What Kit can say, and the gist that the family gets from it.
 import unicode
 import ./family { Grievance }
-import ./wishes
+import ./leanings
 
 // All that survives of Kit's meaning when the words land on the wrong subject.
 pub type Gist = keep | let_go | sorry | thanks | yours | love
@@ -61,7 +61,7 @@ pub fn Words.gist(self) -> Gist? {
 
 // Whether these are words of Kit's own about keeping or selling, which never count as a vote.
 pub fn Words.sounds_like_a_vote(self) -> Bool {
-  self is :own(text) and wishes.speaks_of_keeping_or_selling(text)
+  self is :own(text) and leanings.speaks_of_keeping_or_selling(text)
 }
 
 // The text's words in lower case, with no punctuation, so that "Don't!" becomes "dont".
@@ -88,9 +88,9 @@ pub fn is_negation(word: Str) -> Bool {
     or word is "isnt" | "arent" | "mustnt" | "shouldnt" | "wouldnt" | "couldnt"
 }
 
-// A plain wish to keep or sell outweighs any feelings that come with it.
+// A plain request to keep or sell outweighs any feelings that come with it.
 fn guess_gist(text: Str) -> Gist? {
-  match wishes.wish_in(text) {
+  match leanings.leaning_in(text) {
     some(:plain(:keep)) => :keep
     some(:plain(:sell)) => :let_go
     some(:unclear) | none => first_feeling(text)

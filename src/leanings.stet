@@ -1,4 +1,4 @@
-// Finds a wish to keep or sell something, in words of the player's own. It's only a guess, so it
+// Finds a leaning to keep or sell something, in words of the player's own. It's only a guess, so it
 // chooses the reply on a trifle or in a quiet moment, and never decides the house.
 //
 // English has endless ways to refuse something, so this doesn't look for them. It accepts a request
@@ -7,9 +7,9 @@ import ./family { Vote }
 import ./words { clauses, is_negation }
 
 // Words are unclear if they speak of keeping or selling, and don't plainly ask for one of them.
-pub type Wish = plain(Vote) | unclear
+pub type Leaning = plain(Vote) | unclear
 
-pub fn wish_in(text: Str) -> Wish? {
+pub fn leaning_in(text: Str) -> Leaning? {
   var votes = List<Vote>(), is_in_doubt = text.has('?')
   for clause in clauses(text) {
     if mentions_a_vote(clause) {
@@ -23,9 +23,9 @@ pub fn wish_in(text: Str) -> Wish? {
   if is_in_doubt or votes.has(opposite(vote)) { :unclear } else { :plain(vote) }
 }
 
-// "I want it sold" has no wish that can be read, but the player may well mean it as a vote.
+// "I want it sold" has no leaning that can be read, but the player may well mean it as a vote.
 pub fn speaks_of_keeping_or_selling(text: Str) -> Bool {
-  wish_in(text) is not none or clauses(text).any(clause => {
+  leaning_in(text) is not none or clauses(text).any(clause => {
     clause.any(word => other_forms.has(word)) or (clause.has("letting") and clause.has("go"))
   })
 }
@@ -120,7 +120,7 @@ const lead_ins = word_set(
 
 const asides = word_set("please now then mum davy ros pip everyone everybody")
 
-test wish_in {
+test leaning_in {
   "No selling!"              => :plain(:keep)
   "The house stays"          => :plain(:keep)
   "Don't sell, keep it"      => :plain(:keep)
