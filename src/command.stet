@@ -1,6 +1,7 @@
 // Reads what the player types.
 import printf
 import unicode
+import ./family { Relative, relative_called }
 import ./habitat { Chore, Room }
 import ./minutes
 import ./words { plain_words }
@@ -12,6 +13,8 @@ pub type Command =
   | notes
   | list_sayings
   | say(Text)
+  | list_questions
+  | ask(Relative)
   | recall
   | listen
   | wait(Size)
@@ -39,6 +42,7 @@ pub fn parse(line: Str) -> Command {
     "notes" | "clues" | "hint" => :notes
     "inventory" | "i" | "talk" => :list_sayings
     "say" | "send" => if rest.is_empty() { :list_sayings } else { :say(rest) }
+    "ask" => parse_ask(plain_words(rest))
     "recall" | "unsay" | "unsend" | "undo" | "cancel" => :recall
     "listen" => :listen
     "wait" | "z" => parse_wait(rest.lower_ascii().trim_prefix("for ").words().list())
@@ -66,6 +70,14 @@ fn parse_go(name: Str) -> Command {
   room =
     Room.from_name(name) else return :unclear("Go where? The greenhouse, bunk, store or cupola?")
   :chore(:go(room))
+}
+
+fn parse_ask(terms: [Text]) -> Command {
+  match terms {
+    [name] if relative_called(name) is some(relative) => :ask(relative)
+    ["aunt", name] if relative_called(name) == :ros => :ask(:ros)
+    else => :list_questions
+  }
 }
 
 fn parse_wait(terms: [Str]) -> Command {

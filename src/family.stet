@@ -8,6 +8,14 @@ pub table Relative | title: Str | lead: Int {
   ros              | "Aunt Ros" | 48
 }
 
+// Who answers to this name, in lower case.
+pub table relative_called(name: Str) -> Relative? {
+  "mum" or "jean" or "gran" => :mum
+  "davy" or "david"         => :davy
+  "ros" or "rosalind"       => :ros
+  _                         => none
+}
+
 // These are in minutes. The walk ends as Davy's quiet moment begins, and the whistle as Ros's does.
 pub const quiet_length = 10
 pub const walk_length = 20

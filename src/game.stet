@@ -2,6 +2,7 @@
 import ./call { Call, Record, call_ends }
 import ./command { Command }
 import ./evening { Evening }
+import ./family { Relative, relative_called }
 import ./habitat { Chore, Habitat, Keepsake }
 import ./minutes { delay, on_clock }
 import ./notebook
@@ -9,7 +10,7 @@ import ./page { Page, Paragraph }
 import ./story/epilogue
 import ./story/telling
 import ./transcript
-import ./words { Saying, Words, plain_words, wording }
+import ./words { Saying, Words, plain_words, question_for, wording }
 
 // One try for each quiet moment. With no limit, repeating a saying all evening would beat aiming
 // it.
@@ -21,10 +22,10 @@ pub type Game { call: Call, home: Habitat, has_quit: Bool = false }
   // You play from 17:20 to 22:00.
   claim 20 <= @call.said.size <= 300
 
-  // A saying that can mend a quarrel is never sent more than three times.
-  claim every saying: Saying {
-    saying.answers is none or times_said(@call.said, saying) <= 3
-  }
+  // A limited saying is never sent more than three times.
+  claim every saying: Saying { is_unlimited(saying) or times_said(@call.said, saying) <= 3 }
+
+spec fn is_unlimited(saying: Saying) -> Bool { saying is :keep | :sell | :sorry | :miss | :drawing }
 
 spec fn times_said(said: [Words?], saying: Saying) -> Int {
   said.count(spoken => spoken == :saying(saying))
@@ -74,15 +75,18 @@ pub fn Game.play(edit self, command: Command) -> Page {
   claim if is_free(command, old @home) { @call.said == old @call.said }
 
   // What the player says is sent once, at once, and takes a minute, unless it's refused.
-  claim if command is :say(typed) { sends(typed, old @home, old @call.said, @call.said) }
+  claim if command is :say(typed) { sends_typed(typed, old @home, old @call.said, @call.said) }
+  claim if command is :ask(relative) {
+    sends(:saying(question_for(relative)), old @home, old @call.said, @call.said)
+  }
 
   // Whenever a limited saying is sent, the page says truly how many tries are left.
-  claim if command is :say(_) {
+  claim if command is :say(_) | :ask(_) {
     shows_tries_left(result.paragraphs, @call.said, old @call.now())
   }
 
-  // Nothing is sent unless the player says it.
-  claim if command is not :say(_) { is_silent_since(old @call, @call) }
+  // Nothing is sent unless the player says or asks it.
+  claim if command is not :say(_) | :ask(_) { is_silent_since(old @call, @call) }
 
   // Unless you sleep through it, the page has everything that reached Mars meanwhile.
   claim if command is not :sleep { shows_news(result.paragraphs, @call, old @call.now()) }
@@ -100,6 +104,8 @@ pub fn Game.play(edit self, command: Command) -> Page {
     :notes => notebook.add(edit page, @call, @home)
     :list_sayings => @add_sayings(edit page)
     :say(typed) => @say(typed, edit page)
+    :list_questions => @add_questions(edit page)
+    :ask(relative) => @send(:saying(question_for(relative)), edit page)
     :recall => page.tell(@why_no_recall())
     :listen => while page.paragraphs.is_empty() and not @is_over() {
       invariant is_silent_since(old @call, @call)
@@ -139,17 +145,20 @@ spec fn has_run_for(before: Call, after: Call, length: Int) -> Bool {
 
 spec fn is_free(command: Command, home: Habitat) -> Bool {
   match command {
-    :look | :examine(_) | :notes | :list_sayings | :recall | :help | :quit | :unclear(_) => true
+    :look | :examine(_) | :notes | :list_sayings | :list_questions => true
+    :recall | :help | :quit | :unclear(_) => true
     :chore(chore) => home.refusal(chore) is not none
-    :say(_) | :listen | :wait(_) | :wait_until(_) | :sleep => false
+    :say(_) | :ask(_) | :listen | :wait(_) | :wait_until(_) | :sleep => false
   }
 }
 
-spec fn sends(typed: Str, home: Habitat, before: [Words?], after: [Words?]) -> Bool {
-  if is_wordless(typed) { return after == before }
-  spoken = understand(typed)
+spec fn sends_typed(typed: Str, home: Habitat, before: [Words?], after: [Words?]) -> Bool {
+  if is_wordless(typed) { after == before } else { sends(understand(typed), home, before, after) }
+}
+
+spec fn sends(spoken: Words, home: Habitat, before: [Words?], after: [Words?]) -> Bool {
   is_allowed = if spoken is :saying(saying) {
-    home.sayings().has(saying) and (saying.answers is none or times_said(before, saying) < 3)
+    home.sayings().has(saying) and (is_unlimited(saying) or times_said(before, saying) < 3)
   } else {
     true
   }
@@ -159,7 +168,7 @@ spec fn sends(typed: Str, home: Habitat, before: [Words?], after: [Words?]) -> B
 
 spec fn shows_tries_left(page: [Paragraph], said: [Words?], minute: Int) -> Bool {
   some(some(:saying(saying))) = said.get(minute) else return true
-  if saying.answers is none { return true }
+  if is_unlimited(saying) { return true }
   match times_said(said, saying) {
     1 => page.has(Paragraph { margin: "", text: "(You have two tries left for that.)" })
     2 => page.has(Paragraph { margin: "", text: "(You have one try left for that.)" })
@@ -244,22 +253,36 @@ fn Game.add_ending(self, edit page: Page) {
 fn Game.add_sayings(self, edit page: Page) {
   page.gap()
   page.add("", "You can say anything you like. These are on the tip of your tongue:")
-  for saying in @home.sayings() {
-    limit = if @tries_left(saying) is some(left) { " ({left} left)" } else { "" }
-    page.add("  say {saying.name.pad_end(12)}", "\"{wording(saying)}\"{limit}")
-  }
-
+  for saying in @home.sayings() { @add_saying(saying, edit page) }
   page.add("", telling.how_to_vote)
+}
+
+fn Game.add_questions(self, edit page: Page) {
+  page.gap()
+  page.add("", "There's one question, and three people to put it to:")
+  for relative in Relative.all { @add_saying(question_for(relative), edit page) }
+}
+
+fn Game.add_saying(self, saying: Saying, edit page: Page) {
+  limit = if @tries_left(saying) is some(left) { " ({left} left)" } else { "" }
+  page.add("  {saying.command().pad_end(16)}", "\"{wording(saying)}\"{limit}")
 }
 
 fn Game.say(edit self, typed: Str, edit page: Page) {
   require not @is_over()
   claim shows_news(page.paragraphs, @call, old @call.now())
-  claim sends(typed, @home, old @call.said, @call.said)
+  claim sends_typed(typed, @home, old @call.said, @call.said)
   claim shows_tries_left(page.paragraphs, @call.said, old @call.now())
 
-  if is_wordless(typed) { return @add_sayings(edit page) }
-  spoken = understand(typed)
+  if is_wordless(typed) { @add_sayings(edit page) } else { @send(understand(typed), edit page) }
+}
+
+fn Game.send(edit self, spoken: Words, edit page: Page) {
+  require not @is_over()
+  claim shows_news(page.paragraphs, @call, old @call.now())
+  claim sends(spoken, @home, old @call.said, @call.said)
+  claim shows_tries_left(page.paragraphs, @call.said, old @call.now())
+
   if spoken is :saying(saying) and @refusal(saying) is some(reason) { return page.tell(reason) }
   page.tell("You say: \"{spoken.text()}\" (It will land at {on_clock(@call.now() + delay)}.)")
   if spoken.sounds_like_a_vote() {
@@ -348,7 +371,7 @@ fn telling_words(text: Str) -> List<Text> {
 }
 
 fn is_listener(name: Str) -> Bool {
-  name is "mum" | "jean" | "gran" | "davy" | "david" | "ros" | "rosalind" | "pip" | "philippa"
+  relative_called(name) is not none or name is "pip" | "philippa"
 }
 
 fn Game.why_no_recall(self) -> Text {

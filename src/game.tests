@@ -1,4 +1,5 @@
 import ./family
+import ./playing { between }
 
 // Plays the commands, and returns what the last of them printed, without its wrapping.
 fn Game.enter(edit self, commands: Str) -> Text {
@@ -269,13 +270,6 @@ test "each chore takes as long as help says" {
 test "a chore that's begun in the last minute is finished before the ending" {
   page = first_evening().enter("go bunk; wait until 21:59; unpack")
   expect between(page, "Now you can SAY TIN", "The line goes quiet").contains("I crept out")
-}
-
-// The text from one heading to the next.
-fn between(text: Str, first: Str, second: Str) -> Text {
-  (_, some(rest)) = text.cut_text(first) else panic("no {first}")
-  (section, some(_)) = rest.cut_text(second) else panic("no {second}")
-  section
 }
 
 test "the ending shows each remark beside what you were answering, and beside what they were" {

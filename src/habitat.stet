@@ -36,7 +36,7 @@ pub type Habitat {
 pub fn Habitat.new() -> Habitat { Habitat {} }
 
 pub fn Habitat.sayings(self) -> List<Saying> {
-  from_the_start: List<Saying> = [:keep, :sell, :sorry, :miss]
+  from_the_start: List<Saying> = [:keep, :sell, :sorry, :miss, :ask_mum, :ask_davy, :ask_ros]
   from_the_start + @found.map(keepsake => keepsake.gives)
 }
 

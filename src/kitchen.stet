@@ -134,6 +134,7 @@ spec fn is_reply_on(subject: Subject, before: Kitchen, arrival: Arrival) -> Bool
     }
     (:trifle(trifle), some(gist)) => line == replies.on_trifle(trifle, gist)
     (:trifle(trifle), none) => line == replies.on_something_unclear(trifle.name)
+    (:quiet(who, _), some(:question)) => line == replies.in_quiet(who, :question)
     (:quiet(who, _), _) if before.mended.has(who) => line == peace.reassurance(who)
     (:quiet(who, _), _) => {
       grievance = before.tonight.grievances[Int(who)]
@@ -205,6 +206,7 @@ fn Kitchen.reply(edit self, subject: Subject, said: Words) -> List<Line> {
 }
 
 fn Kitchen.reply_in_quiet(edit self, relative: Relative, said: Words) -> List<Line> {
+  if said.gist() == :question { return [replies.in_quiet(relative, :question)] }
   if @mended.has(relative) { return [peace.reassurance(relative)] }
   grievance = @tonight.grievance_of(relative)
   if said is :saying(saying) and saying.answers == grievance {

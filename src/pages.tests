@@ -142,6 +142,7 @@ table Move        | typed: Str {
   sell            | "say sell"
   tin             | "say tin"
   own_words       | "say Thank you, all of you"
+  ask             | "ask davy"
   list_sayings    | "say"
   recall          | "recall"
   notes           | "notes"

@@ -1,17 +1,20 @@
 // What Kit can say, and the gist that the family gets from it.
 import unicode
-import ./family { Grievance }
+import ./family { Grievance, Relative }
 import ./leanings
 
 // All that survives of Kit's meaning when the words land on the wrong subject.
-pub type Gist = keep | let_go | sorry | thanks | yours | love
+pub type Gist = keep | let_go | sorry | thanks | yours | love | question
 
-// The first four are there from the start. The others are named for the keepsakes that give them.
+// The first seven are there from the start. The others are named for the keepsakes that give them.
 pub table Saying | gist: Gist | answers: Grievance? {
   keep           | :keep      | none
   sell           | :let_go    | none
   sorry          | :sorry     | none
   miss           | :love      | none
+  ask_mum        | :question  | none
+  ask_davy       | :question  | none
+  ask_ros        | :question  | none
   tin            | :sorry     | :goodbye
   letter         | :sorry     | :funeral
   stubs          | :thanks    | :hospital
@@ -21,8 +24,19 @@ pub table Saying | gist: Gist | answers: Grievance? {
   label          | :thanks    | :beans
 }
 
-// There's no limit on how often a saying can be sent, unless it can mend a quarrel.
-pub fn Saying.is_limited(self) -> Bool { @answers is not none }
+pub table question_for(relative: Relative) -> Saying {
+  :mum  => :ask_mum
+  :davy => :ask_davy
+  :ros  => :ask_ros
+}
+
+// A saying has a limit if it has to be aimed at somebody.
+pub fn Saying.is_limited(self) -> Bool { @answers is not none or @gist is :question }
+
+// What the player types to send it.
+pub fn Saying.command(self) -> Text {
+  if @gist is :question { @name.replace("_", " ") } else { "say {@name}" }
+}
 
 // None of these names what it's about, so each can be taken for a remark about anything.
 pub table wording(saying: Saying) -> Str {
@@ -30,6 +44,9 @@ pub table wording(saying: Saying) -> Str {
   :sell      => "Let it go. It's done its job."
   :sorry     => "I'm sorry. That was my fault."
   :miss      => "I miss it every day, you know."
+  :ask_mum   => "Mum, what would make it all right?"
+  :ask_davy  => "Davy, what would make it all right?"
+  :ask_ros   => "Aunt Ros, what would make it all right?"
   :tin       => "I couldn't face it, so I crept out. I'm sorry."
   :letter    => "I should have been there for that. I'm so sorry."
   :stubs     => "You dealt with it all on your own, and I never said thank you."

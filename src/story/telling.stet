@@ -6,6 +6,11 @@ pub const how_to_vote =
   "SAY KEEP and SAY SELL are how you vote, if they land in talk about the house. "
     + "Words of your own never vote."
 
+const how_to_ask =
+  "Once you've made it up with one of them, ASK MUM, ASK DAVY or ASK ROS in their quiet moment, "
+    + "and they'll say what they want for the house. The question can follow your apology at once: "
+    + "waiting to hear how that went costs too long."
+
 pub fn add_introduction(edit page: Page, evening_number: Int) {
   page.tell("WHEN THIS REACHES YOU (evening {evening_number})")
   page.tell(
@@ -20,6 +25,8 @@ pub fn add_introduction(edit page: Page, evening_number: Int) {
       + "evening, to have made it up with Mum, Davy and Ros. The words for that are somewhere among "
       + "your things. (HELP lists what you can do.)"
   )
+
+  page.tell(how_to_ask)
 }
 
 pub fn add_help(edit page: Page) {
@@ -34,6 +41,7 @@ pub fn add_help(edit page: Page) {
     ("say", "List the things that you have to say."),
     ("say keep", "Send one of them. It takes a minute, and can't be recalled."),
     ("say ANYTHING", "Send words of your own."),
+    ("ask mum", "Ask Mum, Davy or Ros what would make it all right. It takes a minute."),
     ("notes", "Go over what you know of each of them, and what's still on its way."),
     ("listen", "Wait for the next thing from the kitchen."),
     ("wait", "Wait ten minutes. Or: WAIT 3, WAIT UNTIL 18:30."),
@@ -44,7 +52,12 @@ pub fn add_help(edit page: Page) {
   for (usage, meaning) in commands { page.add("  {usage.pad_end(16)}", meaning) }
 
   page.tell(how_to_vote)
-  page.tell("A keepsake's saying that could mend a quarrel can be said only three times.")
+  page.tell(how_to_ask)
+  page.tell(
+    "A keepsake's saying that could mend a quarrel can be said only three times, and so can each "
+      + "question."
+  )
+
   page.tell(
     "The kitchen's lines show the time when they were spoken. To land words at 18:50, say them "
       + "at 18:30, while you're still hearing 18:10."

@@ -1,0 +1,28 @@
+// Helpers for the tests that only type commands and read the pages.
+import ./command
+import ./evening
+import ./game { Game }
+import ./page { Page }
+
+pub type Session { game: Game, pub readonly opening: Text }
+
+pub fn Session.new(number: evening.Number) -> Session {
+  (game, opening) = Game.start(number)
+  Session { game, opening: unwrapped(opening) }
+}
+
+// Plays the commands, and returns what the last of them printed.
+pub fn Session.enter(edit self, commands: Str) -> Text {
+  var page = Page {}
+  for line in commands.split(';') { page = @game.play(command.parse(line)) }
+  unwrapped(page)
+}
+
+fn unwrapped(page: Page) -> Text { page.text().words().list().join(" ") }
+
+// The text from one heading to the next.
+pub fn between(text: Str, first: Str, second: Str) -> Text {
+  (_, some(rest)) = text.cut_text(first) else panic("no {first}")
+  (section, some(_)) = rest.cut_text(second) else panic("no {second}")
+  section
+}
