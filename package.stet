@@ -5,3 +5,5 @@ limits src/main.stet
   may run nothing
   // The call is the only way to hear the kitchen.
   only src/call may use src/kitchen.Kitchen.live
+  // And only the kitchen knows who holds which wish.
+  only src/kitchen may use src/evening.Evening.wish_of

@@ -1,5 +1,13 @@
 // Asking what would make it all right, and the wishes that come back.
-import ./playing { Session, between }
+import ./habitat { Room }
+import ./playing { Session, between, landmarks, the_apology }
+import ./story/wishing { wish_line }
+import ./wishes { Wish }
+import ./words { plain_words }
+
+const davys_wish = "Pip getting a night in the loft"
+
+fn names_a_wish(page: Str) -> Bool { Wish.all.any(wish => page.contains(wish_line(wish).words)) }
 
 test "each question goes three times, and on the mustard it's about the mustard" {
   var game = Session(1)
@@ -17,6 +25,8 @@ test "each question goes three times, and on the mustard it's about the mustard"
   expect game.enter("wait 40").contains(
     "> 17:40 Kit: Davy, what would make it all right? 17:40 Ros: Nothing would make this mustard"
   )
+
+  expect not names_a_wish(game.enter("sleep"))
 }
 
 test "any of a relative's names will do" {
@@ -62,5 +72,42 @@ test "the opening and help explain ask, and that it can follow an apology at onc
   for page in [Session(1).opening, Session(1).enter("help")] {
     expect page.contains("ASK MUM, ASK DAVY or ASK ROS in their quiet moment")
     expect page.contains("can follow your apology at once: waiting to hear how that went costs")
+  }
+}
+
+test "a question a minute behind the apology gets the wish, which takes twenty minutes to come" {
+  var game = Session(1)
+  page = game.enter("{the_apology}; wait until 19:12")
+  expect page.contains("18:52 Davy: You hang on to it for me.") and not names_a_wish(page)
+  expect not names_a_wish(game.enter("notes"))
+  expect game.enter("wait 1").contains("18:53 Davy: {davys_wish}")
+  expect between(game.enter("notes"), "DAVY Said", "AUNT ROS").contains("Wish: \"{davys_wish}")
+}
+
+test "a question ahead of the apology gets no wish, until it's asked again" {
+  var game = Session(1)
+  page = game.enter(
+    "go store; unpack; unpack; wait until 18:32; ask davy; say stopwatch; wait until 19:30"
+  )
+
+  expect page.contains("18:52 Davy: Nice of you to ask. There's something to put right first")
+  expect page.contains("18:53 Davy: You hang on to it for me.") and not names_a_wish(page)
+  expect game.enter("wait until 19:51; ask davy; wait 40").contains("20:11 Davy: {davys_wish}")
+}
+
+test "the notes have a wish once, however often it's named, and without that relative's card" {
+  notes = Session(1)
+    .enter("tend; tend; tend; wait until 18:06; say label; ask ros; ask ros; wait 45; notes")
+
+  expect names_a_wish(between(notes, "AUNT ROS", "Card: Dad timed")) and notes.count("Wish:") == 1
+}
+
+test "each wish points to its room by something that only that room shows, and names no room" {
+  wish = each(Wish.all)
+  told = plain_words(wish_line(wish).words)
+  for room in Room.all {
+    shown = plain_words(Session(1).enter("go {room.name}; look"))
+    expect landmarks.any(thing => told.has(thing) and shown.has(thing)) == (room == wish.room)
+    expect not wish_line(wish).words.lower_ascii().contains(room.name)
   }
 }

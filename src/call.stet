@@ -6,6 +6,7 @@ import ./evening { Evening }
 import ./family { Relative, Vote }
 import ./kitchen { Beat, Kitchen, is_well_aimed, vote_cast }
 import ./minutes { delay }
+import ./wishes { Wish }
 import ./words { Words }
 
 // The call ends when Mars hears the light go off.
@@ -80,6 +81,15 @@ pub fn Call.heard(self, minute: Size) -> Beat? {
   claim result == if minute + 20 <= @said.size { some(@beats[minute]) } else { none }
 
   if minute + delay <= @now() { @beats[minute] } else { none }
+}
+
+// The wishes that have reached Mars, in order, and as often as each was named.
+pub fn Call.wishes_heard(self) -> List<Wish> {
+  claim every wish: Wish {
+    result.has(wish) == any minute in 0..@said.size - 19 { @beats[minute].wish() == wish }
+  }
+
+  @beats[..max(@now() - delay + 1, 0)].filter_map(beat => beat.wish())
 }
 
 // The whole evening, once there's nothing left to hide.

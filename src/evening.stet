@@ -4,6 +4,7 @@
 // of talk before it. Then the family votes, and goes to bed.
 import random
 import ./family { Grievance, Relative }
+import ./wishes { Wish }
 
 // There are few enough evenings that the tests play every one.
 pub const count = 999
@@ -32,6 +33,7 @@ pub type Evening {
   pub readonly number: Number,
   pub readonly scenes: List<Scene>,
   pub readonly grievances: [Grievance; 3],  // One for each relative, in order.
+  wishes: [Wish; 3],                        // Likewise.
 }
 
 pub fn Evening.new(number: Number) -> Evening {
@@ -41,7 +43,22 @@ pub fn Evening.new(number: Number) -> Evening {
     draw_grievance(:davy, edit rng),
     draw_grievance(:ros, edit rng),
   ]
-  Evening { number, scenes: draw_scenes(edit rng), grievances }
+  scenes = draw_scenes(edit rng)
+  Evening { number, scenes, grievances, wishes: draw_wishes(edit rng) }
+}
+
+// The three point to three different rooms.
+fn draw_wishes(edit rng: random.Rng) -> [Wish; 3] {
+  var choices = List<[Wish; 3]>()
+  for mum in wishes.open_to(:mum) {
+    for davy in wishes.open_to(:davy) {
+      for ros in wishes.open_to(:ros) {
+        if Set.of([mum.room, davy.room, ros.room]).size == 3 { choices.push([mum, davy, ros]) }
+      }
+    }
+  }
+
+  rng.choice(choices) else panic("some three wishes point to different rooms")
 }
 
 fn draw_grievance(relative: Relative, edit rng: random.Rng) -> Grievance {
@@ -89,6 +106,9 @@ pub fn Evening.scene_at(self, minute: Int) -> Scene? {
 }
 
 pub fn Evening.grievance_of(self, relative: Relative) -> Grievance { @grievances[Int(relative)] }
+
+// Only the kitchen may ask this, as package.stet says. Mars has to wait to be told.
+pub fn Evening.wish_of(self, relative: Relative) -> Wish { @wishes[Int(relative)] }
 
 // Whether this is one of the `length` minutes before a quiet moment of this relative's.
 fn Evening.is_just_before(self, relative: Relative, length: Int, minute: Size) -> Bool {

@@ -43,3 +43,28 @@ test "an evening's number settles it, and different numbers give different eveni
     expect [1, 2, 3, 4, 5, 6, 7, 8].any(number => Evening(number).grievances.has(grievance))
   }
 }
+
+// Players share evenings by their numbers, so a new draw mustn't disturb the old ones.
+test "every evening keeps the timetable and grievances that it has always had" {
+  var checksum = 0
+  for number in 1..=count {
+    evening = Evening(number)
+    for byte in "{evening.scenes}{evening.grievances}".bytes {
+      checksum = (checksum * 257 + Int(byte)) % 1_000_000_007
+    }
+  }
+
+  expect checksum == 857_409_936
+}
+
+test "each relative holds a wish of their own, the three point to different rooms, and all turn up" {
+  var held = Set<Wish>()
+  for number in 1..=count {
+    tonights = Relative.all.map(relative => Evening(number).wish_of(relative))
+    expect tonights.map(wish => wish.holder) == Relative.all
+    expect Set.of(tonights.map(wish => wish.room)).size == 3
+    held.extend(tonights)
+  }
+
+  expect Relative.all.all(relative => held.count(wish => wish.holder == relative) == 2)
+}

@@ -6,7 +6,9 @@ import ./story/habits
 import ./story/peace
 import ./story/replies
 import ./story/talk
-import ./words { Gist, Words }
+import ./story/wishing
+import ./wishes { Wish }
+import ./words { Gist, Words, question_for }
 
 pub type Kitchen {
   pub readonly tonight: Evening,
@@ -20,10 +22,12 @@ pub type Kitchen {
 // that.
 pub data Beat { talk: List<Line>, arrival: Arrival? }
 
-// `heard_as` is as much of the words as could be made out.
-pub data Arrival { words: Words, heard_as: Text, reply: List<Line> }
+// `heard_as` is as much of the words as could be made out. `wish` is the one that the reply names.
+pub data Arrival { words: Words, heard_as: Text, reply: List<Line>, wish: Wish? = none }
 
 pub fn Beat.words(self) -> Words? { @arrival?.words }
+
+pub fn Beat.wish(self) -> Wish? { @arrival?.wish }
 
 pub fn Kitchen.new(take tonight: Evening) -> Kitchen { Kitchen { tonight } }
 
@@ -38,6 +42,13 @@ pub fn Kitchen.live(edit self, minute: Size, arriving: Words?) -> Beat {
   claim every relative: Relative {
     @mended.has(relative)
       == ((old @mended).has(relative) or is_well_aimed(@tonight, relative, minute, arriving))
+  }
+
+  // A relative names their wish if they're asked in their quiet moment, once their quarrel is
+  // mended. No other minute counts as naming one, and the reply is that very wish.
+  claim result.wish() == wish_earned(old self, minute, arriving)
+  claim if result.arrival is some(arrival) and arrival.wish is some(wish) {
+    arrival.reply == [wishing.wish_line(wish)]
   }
 
   // The house is never kept or sold on the strength of a remark about something else, or of a guess
@@ -106,6 +117,13 @@ pub spec fn is_well_aimed(
     and not tonight.is_whistling(minute)
 }
 
+spec fn wish_earned(before: Kitchen, minute: Int, arriving: Words?) -> Wish? {
+  scene = try before.tonight.scene_at(minute)
+  :quiet(who, _) = scene.subject else return none
+  is_asked = arriving == :saying(question_for(who)) and not before.tonight.is_whistling(minute)
+  if is_asked and before.mended.has(who) { before.tonight.wish_of(who) } else { none }
+}
+
 pub spec fn vote_cast(tonight: Evening, minute: Int, arriving: Words?) -> Vote? {
   said = try arriving
   scene = try tonight.scene_at(minute)
@@ -134,6 +152,10 @@ spec fn is_reply_on(subject: Subject, before: Kitchen, arrival: Arrival) -> Bool
     }
     (:trifle(trifle), some(gist)) => line == replies.on_trifle(trifle, gist)
     (:trifle(trifle), none) => line == replies.on_something_unclear(trifle.name)
+    (:quiet(who, _), _) if arrival.words == :saying(question_for(who)) => {
+      wish = before.tonight.wish_of(who)
+      line == if before.mended.has(who) { wishing.wish_line(wish) } else { wishing.not_yet(who) }
+    }
     (:quiet(who, _), some(:question)) => line == replies.in_quiet(who, :question)
     (:quiet(who, _), _) if before.mended.has(who) => line == peace.reassurance(who)
     (:quiet(who, _), _) => {
@@ -182,12 +204,21 @@ fn Kitchen.hear(edit self, minute: Size, said: Words) -> Arrival {
     return Arrival { words: said, heard_as: drowned(said.text()), reply: [replies.on_whistle()] }
   }
 
-  reply: List<Line> = match @tonight.scene_at(minute) {
-    some(scene) => @reply(scene.subject, said)
+  subject = @tonight.scene_at(minute)?.subject
+  wish = @wish_asked_for(subject, said)
+  reply: List<Line> = match subject {
+    _ if wish is some(named) => [wishing.wish_line(named)]
+    some(present) => @reply(present, said)
     none => [replies.in_the_dark()]
   }
 
-  Arrival { words: said, heard_as: said.text(), reply }
+  Arrival { words: said, heard_as: said.text(), reply, wish }
+}
+
+fn Kitchen.wish_asked_for(self, subject: Subject?, said: Words) -> Wish? {
+  some(:quiet(relative, _)) = subject else return none
+  if said != :saying(question_for(relative)) or not @mended.has(relative) { return none }
+  @tonight.wish_of(relative)
 }
 
 // Only the last word gets past the kettle.
@@ -206,6 +237,7 @@ fn Kitchen.reply(edit self, subject: Subject, said: Words) -> List<Line> {
 }
 
 fn Kitchen.reply_in_quiet(edit self, relative: Relative, said: Words) -> List<Line> {
+  if said == :saying(question_for(relative)) { return [wishing.not_yet(relative)] }
   if said.gist() == :question { return [replies.in_quiet(relative, :question)] }
   if @mended.has(relative) { return [peace.reassurance(relative)] }
   grievance = @tonight.grievance_of(relative)

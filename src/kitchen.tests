@@ -102,13 +102,17 @@ fn answer_for(tonight: Evening, relative: Relative) -> Words {
   :saying(Saying.all.first_where(saying => saying.answers == grievance) else panic("no answer"))
 }
 
-test "the right words mend a quarrel in the ten quiet minutes, and at no other time" {
-  (relative, sign) = each(
+// A relative, and the line that begins their quiet moment.
+fn each_quiet_sign() -> (Relative, Text) {
+  each(
     (Relative.mum, "to shell the peas"),
     (Relative.davy, "dry Bishop's paws"),
     (Relative.ros, "cup of tea"),
   )
+}
 
+test "the right words mend a quarrel in the ten quiet minutes, and at no other time" {
+  (relative, sign) = each_quiet_sign()
   starts = minutes_of(left_alone(3), sign)
   for minute in 0..320 {
     var kitchen = Kitchen(Evening(3))
@@ -161,6 +165,8 @@ test "each grievance has a mending of its own, and isn't confessed again afterwa
 test "in a quiet moment, it's that relative who answers" {
   relative = each(Relative.all)
   expect peace.reassurance(relative).speaker.name == relative.name
+  expect wishing.not_yet(relative).speaker.name == relative.name
+  expect wishes.open_to(relative).all(wish => wishing.wish_line(wish).speaker.name == relative.name)
   expect replies.in_quiet(relative, none).speaker.name == relative.name
   for gist in Gist.all {
     expect replies.in_quiet(relative, gist).speaker.name == relative.name
@@ -306,5 +312,25 @@ test "no reply picks up the rest of a saying, when you only asked to keep or sel
     for giveaway in ["it was!", "it was not", "dad", "your father", "his? ", "he did talk", "job"] {
       expect (reply, reply.contains(giveaway)) == (reply, false)
     }
+  }
+}
+
+test "a wish is named only to that relative's question, in their ten quiet minutes, once mended" {
+  (relative, sign) = each_quiet_sign()
+  (asked, is_mended) = (each(Relative.all), each(true, false))
+  starts = minutes_of(left_alone(3), sign)
+  var before = Kitchen(Evening(3))
+  if is_mended {
+    _ = before.live(starts[0], answer_for(before.tonight, relative))
+  }
+
+  wish = before.tonight.wish_of(relative)
+  for minute in 0..320 {
+    var kitchen = copy before
+    reply = kitchen.answer(minute, :saying(question_for(asked)))
+    is_theirs = asked == relative and starts.any(start => start <= minute < start + 10)
+    expect reply.contains(wishing.wish_line(wish).words) == (is_theirs and is_mended)
+    expect (reply == wishing.not_yet(relative).text()) == (is_theirs and not is_mended)
+    expect kitchen.mended == before.mended and kitchen.vote is none
   }
 }

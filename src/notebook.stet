@@ -8,6 +8,7 @@ import ./page { Page }
 import ./story/habits
 import ./story/rooms
 import ./story/talk
+import ./story/wishing
 
 pub fn add(edit page: Page, call: Call, home: Habitat) {
   heard = heard_so_far(call)
@@ -16,6 +17,10 @@ pub fn add(edit page: Page, call: Call, home: Habitat) {
     page.add("", relative.title.upper_ascii())
     for (_, line) in heard {
       if is_complaint(line, relative) { page.add("  Said:   ", "\"{line.words}\"") }
+    }
+
+    if call.wishes_heard().first_where(wish => wish.holder == relative) is some(wish) {
+      page.add("  Wish:   ", "\"{wishing.wish_line(wish).words}\"")
     }
 
     if not home.cards().has(relative) {

@@ -18,6 +18,13 @@ pub fn Session.enter(edit self, commands: Str) -> Text {
   unwrapped(page)
 }
 
+// On evening 1, this mends Davy's quarrel at 18:52, and asks him a minute later.
+pub const the_apology = "go store; unpack; unpack; wait until 18:32; say stopwatch; ask davy"
+
+// The things in the rooms that a reader might take a wish to point to.
+pub const landmarks: List<Text> = "beans glass dust bed shelf window parcel suit airlock filters crate ladder stool sky dish hatbox".words()
+  .map(word => copy word)
+
 fn unwrapped(page: Page) -> Text { page.text().words().list().join(" ") }
 
 // The text from one heading to the next.
