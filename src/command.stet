@@ -10,6 +10,7 @@ pub type Command =
   | look
   | examine(name: Text)
   | chore(Chore)
+  | search
   | notes
   | list_sayings
   | say(Text)
@@ -39,6 +40,8 @@ pub fn parse(line: Str) -> Command {
     "unpack" => :chore(:unpack)
     "open" => if rest.is_empty() or is_parcel(noun) { :chore(:unpack) } else { look_at(noun) }
     "tend" | "water" => :chore(:tend)
+    "search" if Room.from_name(noun) is none => :search
+    "search" => :unclear("SEARCH, by itself, searches the room that you're in.")
     "notes" | "clues" | "hint" => :notes
     "inventory" | "i" | "talk" => :list_sayings
     "say" | "send" => if rest.is_empty() { :list_sayings } else { :say(rest) }

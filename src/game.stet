@@ -10,6 +10,7 @@ import ./page { Page, Paragraph }
 import ./story/epilogue
 import ./story/telling
 import ./transcript
+import ./wishes { Wish }
 import ./words { Saying, Words, plain_words, question_for, wording }
 
 // One try for each quiet moment. With no limit, repeating a saying all evening would beat aiming
@@ -32,6 +33,8 @@ spec fn times_said(said: [Words?], saying: Saying) -> Int {
 }
 
 pub fn Game.start(number: evening.Number) -> (Game, Page) {
+  claim result.0.home.provided_for.is_empty()
+
   game = Game { call: Call(Evening(number)), home: Habitat() }
   var page = Page {}
   telling.add_introduction(edit page, number)
@@ -58,10 +61,24 @@ pub fn Game.play(edit self, command: Command) -> Page {
   claim @home.found.starts_with(old @home.found)
   claim @has_quit == (command is :quit)
 
+  // A promise is gained exactly by searching the right room, once its wish has reached Mars.
+  claim every wish: Wish {
+    @home.provided_for.has(wish)
+      == ((old @home.provided_for).has(wish)
+        or (command is :search
+          and may_search(old @call, old @home)
+          and @call.wishes_heard().has(wish)
+          and wish.room == old @home.room))
+  }
+
   // Waits and chores run the call's clock, and with it the kitchen, for as long as they take.
   claim if command is :wait(length) { has_run_for(old @call, @call, length) }
   claim if command is :chore(chore) and (old @home).refusal(chore) is none {
     has_run_for(old @call, @call, habitat.minutes_for(chore))
+  }
+
+  claim if command is :search {
+    has_run_for(old @call, @call, if may_search(old @call, old @home) { 6 } else { 0 })
   }
 
   claim if command is :wait_until(minute) {
@@ -101,6 +118,7 @@ pub fn Game.play(edit self, command: Command) -> Page {
     :look => @home.look(edit page)
     :examine(name) => page.tell(@home.examine(name))
     :chore(chore) => @work(chore, edit page)
+    :search => @search(edit page)
     :notes => notebook.add(edit page, @call, @home)
     :list_sayings => @add_sayings(edit page)
     :say(typed) => @say(typed, edit page)
@@ -143,12 +161,16 @@ spec fn has_run_for(before: Call, after: Call, length: Int) -> Bool {
   after.said.size == min(before.said.size + length, call_ends)
 }
 
+spec fn may_search(call: Call, home: Habitat) -> Bool {
+  any wish in call.wishes_heard() { not home.provided_for.has(wish) }
+}
+
 spec fn is_free(command: Command, home: Habitat) -> Bool {
   match command {
     :look | :examine(_) | :notes | :list_sayings | :list_questions => true
     :recall | :help | :quit | :unclear(_) => true
     :chore(chore) => home.refusal(chore) is not none
-    :say(_) | :ask(_) | :listen | :wait(_) | :wait_until(_) | :sleep => false
+    :say(_) | :ask(_) | :search | :listen | :wait(_) | :wait_until(_) | :sleep => false
   }
 }
 
@@ -203,6 +225,17 @@ fn Game.work(edit self, chore: Chore, edit page: Page) {
   @home.work(chore, edit page)
 }
 
+fn Game.search(edit self, edit page: Page) {
+  claim shows_news(page.paragraphs, @call, old @call.now())
+
+  if not @home.has_reason_to_search(@call.wishes_heard()) {
+    return page.tell("Search for what? You've heard no wish that's still to be searched for.")
+  }
+
+  @spend(habitat.search_minutes, edit page)
+  @home.search(@call.wishes_heard(), edit page)
+}
+
 // Lets the minutes go by on both planets, or as many as the call has left.
 fn Game.spend(edit self, length: Int, edit page: Page) {
   claim has_run_for(old @call, @call, max(length, 0))
@@ -223,6 +256,7 @@ fn Game.add_news(self, edit page: Page) {
   minute = @call.now() - delay
   beat = @call.heard(minute) else panic("the kitchen is heard after the delay")
   transcript.add_beat(edit page, minute, beat)
+  if beat.wish() is not none and @call.wishes_heard().size == 1 { page.tell(telling.first_wish) }
 }
 
 fn Game.add_prompt(self, edit page: Page) {
@@ -327,10 +361,14 @@ fn understand(typed: Str) -> Words {
   }
 }
 
-// A saying can be named, or called by its keepsake, or typed out.
+// A saying can be named, or called by the thing that gave it, or typed out.
 fn saying_called(key: List<Text>) -> Saying? {
   for saying in Saying.all {
     if key == key_words(saying.name) or key == key_words(wording(saying)) { return saying }
+  }
+
+  if Wish.all.first_where(wish => key == key_words(wish.thing)) is some(wish) {
+    return wish.promise
   }
 
   // Mum asks "keep it, or let it go?", so these answers are names too. A key has no "the".

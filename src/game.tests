@@ -151,7 +151,7 @@ test "in any order, each sending gives that saying's own count, once, or no coun
   }
 }
 
-test "every saying and every card can be found" {
+test "every saying but the promises, and every card, can be found with no search" {
   var game = first_evening()
   expect not game.enter("tend; tend").contains("SAY LABEL")
   expect game.enter("tend").contains("SAY LABEL")
@@ -161,7 +161,7 @@ test "every saying and every card can be found" {
     expect game.enter("unpack").contains("nothing left here")
   }
 
-  expect Set.of(game.home.sayings()) == Set.of(Saying.all)
+  expect Set.of(game.home.sayings()) == Set.of(Saying.all.filter(saying => saying.gist != :promise))
   expect game.home.cards() == family.Relative.all
 }
 
@@ -258,6 +258,7 @@ test "each chore takes as long as help says" {
     ("Go to the", "look", "go bunk"),
     ("Take out a keepsake", "go bunk", "unpack"),
     ("Tend the beans", "look", "tend"),
+    ("Search this room", "{playing.the_apology}; wait 40", "search"),
   )
 
   var game = first_evening()
@@ -425,6 +426,8 @@ test "each keepsake's title stands for its saying" {
     ("crayon rubbing", "rubbing"),
     ("Pip's drawing", "drawing"),
     ("seed label", "label"),
+    ("seed packet", "packet"),
+    ("brass eyepiece", "eyepiece"),
   )
 
   expect understand("the {title}") is :saying(saying) and saying.name == name

@@ -2,6 +2,7 @@
 import ./family { Relative }
 import ./page { Page }
 import ./story/rooms
+import ./wishes { Wish }
 import ./words { Saying }
 
 // Every room opens off one tunnel. Where there's a parcel, it holds Dad's card on one relative.
@@ -25,19 +26,25 @@ pub table Keepsake | room: Room  | gives: Saying | title: Str {
 
 pub type Chore = go(Room) | unpack | tend
 
+pub const search_minutes = 6
+
 const tendings_to_find_label = 3
 
 pub type Habitat {
   pub readonly room: Room = :greenhouse,
   pub readonly found: List<Keepsake> = [],
+  pub readonly provided_for: List<Wish> = [],  // The wishes whose things have been found.
   pub readonly tendings: Size = 0,
 }
 
 pub fn Habitat.new() -> Habitat { Habitat {} }
 
 pub fn Habitat.sayings(self) -> List<Saying> {
+  // Nothing but a wish's own thing gives its promise.
+  claim every wish: Wish { result.has(wish.promise) == @provided_for.has(wish) }
+
   from_the_start: List<Saying> = [:keep, :sell, :sorry, :miss, :ask_mum, :ask_davy, :ask_ros]
-  from_the_start + @found.map(keepsake => keepsake.gives)
+  from_the_start + @found.map(keepsake => keepsake.gives) + @provided_for.map(wish => wish.promise)
 }
 
 // The relatives whose habits Kit has read about.
@@ -73,6 +80,7 @@ pub fn Habitat.work(edit self, chore: Chore, edit page: Page) {
   require @refusal(chore) is none
   claim page.paragraphs.starts_with(old page.paragraphs)
   claim @found.starts_with(old @found)
+  claim @provided_for == old @provided_for
 
   match chore {
     :go(room) => {
@@ -101,12 +109,40 @@ pub fn Habitat.work(edit self, chore: Chore, edit page: Page) {
 fn Habitat.find(edit self, keepsake: Keepsake, edit page: Page) {
   @found.push(keepsake)
   page.tell(rooms.keepsake(keepsake))
-  page.tell(
-    "Now you can SAY {keepsake.gives.name.upper_ascii()}: \"{words.wording(keepsake.gives)}\""
-  )
+  offer(keepsake.gives, edit page)
+}
 
-  if keepsake.gives.is_limited() {
+fn offer(saying: Saying, edit page: Page) {
+  page.tell("Now you can SAY {saying.name.upper_ascii()}: \"{words.wording(saying)}\"")
+  if saying.is_limited() {
     page.tell("You can say it only three times, so aim it well.")
+  }
+}
+
+pub fn Habitat.has_reason_to_search(self, heard: [Wish]) -> Bool {
+  heard.any(wish => not @provided_for.has(wish))
+}
+
+// `heard` is the wishes that have reached Mars. Nothing can be found for any other.
+pub fn Habitat.search(edit self, heard: [Wish], edit page: Page) {
+  claim page.paragraphs.starts_with(old page.paragraphs)
+  claim @found == old @found and @room == old @room
+  claim every wish: Wish {
+    @provided_for.has(wish)
+      == ((old @provided_for).has(wish) or (heard.has(wish) and wish.room == @room))
+  }
+
+  var is_found = false
+  for wish in heard {
+    if wish.room != @room or @provided_for.has(wish) { continue }
+    @provided_for.push(wish)
+    page.tell(rooms.thing_for(wish))
+    offer(wish.promise, edit page)
+    is_found = true
+  }
+
+  if not is_found {
+    page.tell("You go through the {@room.name}, and find nothing.")
   }
 }
 
@@ -118,10 +154,14 @@ pub fn Habitat.look(self, edit page: Page) {
   page.add("", "You can GO to the {others[0]}, the {others[1]} or the {others[2]}.")
 }
 
-// A keepsake can be looked at anywhere, once it's found.
+// A keepsake, or the thing for a wish, can be looked at anywhere, once it's found.
 pub fn Habitat.examine(self, name: Str) -> Text {
   if @found.first_where(keepsake => keepsake.name == name) is some(keepsake) {
     return rooms.keepsake(keepsake)
+  }
+
+  if @provided_for.first_where(wish => wish.promise.name == name) is some(wish) {
+    return rooms.thing_for(wish)
   }
 
   if name == @room.name { return rooms.description(@room) }

@@ -9,6 +9,7 @@ import ./story/habits
 import ./story/rooms
 import ./story/talk
 import ./story/wishing
+import ./words { wording }
 
 pub fn add(edit page: Page, call: Call, home: Habitat) {
   heard = heard_so_far(call)
@@ -21,6 +22,10 @@ pub fn add(edit page: Page, call: Call, home: Habitat) {
 
     if call.wishes_heard().first_where(wish => wish.holder == relative) is some(wish) {
       page.add("  Wish:   ", "\"{wishing.wish_line(wish).words}\"")
+      if home.provided_for.has(wish) {
+        promise = wish.promise
+        page.add("  Found:  ", "SAY {promise.name.upper_ascii()}: \"{wording(promise)}\"")
+      }
     }
 
     if not home.cards().has(relative) {

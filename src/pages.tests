@@ -158,6 +158,7 @@ table Move        | typed: Str {
   go_greenhouse   | "go greenhouse"
   unpack          | "unpack"
   tend            | "tend"
+  search          | "search"
 }
 
 test "however you play, the pages show each line on time, and the ending agrees with them" (

@@ -21,6 +21,9 @@ pub fn Session.enter(edit self, commands: Str) -> Text {
 // On evening 1, this mends Davy's quarrel at 18:52, and asks him a minute later.
 pub const the_apology = "go store; unpack; unpack; wait until 18:32; say stopwatch; ask davy"
 
+// This finds his promise, the eyepiece, by 19:22.
+pub const davys_promise_found = "{the_apology}; wait until 19:13; go cupola; search"
+
 // The things in the rooms that a reader might take a wish to point to.
 pub const landmarks: List<Text> = "beans glass dust bed shelf window parcel suit airlock filters crate ladder stool sky dish hatbox".words()
   .map(word => copy word)

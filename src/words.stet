@@ -4,9 +4,9 @@ import ./family { Grievance, Relative }
 import ./leanings
 
 // All that survives of Kit's meaning when the words land on the wrong subject.
-pub type Gist = keep | let_go | sorry | thanks | yours | love | question
+pub type Gist = keep | let_go | sorry | thanks | yours | love | question | promise
 
-// The first seven are there from the start. The others are named for the keepsakes that give them.
+// The first seven are there from the start. The others are named for the things that give them.
 pub table Saying | gist: Gist | answers: Grievance? {
   keep           | :keep      | none
   sell           | :let_go    | none
@@ -22,6 +22,12 @@ pub table Saying | gist: Gist | answers: Grievance? {
   rubbing        | :yours     | :birthplace
   drawing        | :love      | none
   label          | :thanks    | :beans
+  rota           | :promise   | none
+  packet         | :promise   | none
+  logbook        | :promise   | none
+  eyepiece       | :promise   | none
+  latchkey       | :promise   | none
+  photograph     | :promise   | none
 }
 
 pub table question_for(relative: Relative) -> Saying {
@@ -31,7 +37,7 @@ pub table question_for(relative: Relative) -> Saying {
 }
 
 // A saying has a limit if it has to be aimed at somebody.
-pub fn Saying.is_limited(self) -> Bool { @answers is not none or @gist is :question }
+pub fn Saying.is_limited(self) -> Bool { @answers is not none or @gist is :question | :promise }
 
 // What the player types to send it.
 pub fn Saying.command(self) -> Text {
@@ -40,20 +46,26 @@ pub fn Saying.command(self) -> Text {
 
 // None of these names what it's about, so each can be taken for a remark about anything.
 pub table wording(saying: Saying) -> Str {
-  :keep      => "Keep it, it was Dad's."
-  :sell      => "Let it go. It's done its job."
-  :sorry     => "I'm sorry. That was my fault."
-  :miss      => "I miss it every day, you know."
-  :ask_mum   => "Mum, what would make it all right?"
-  :ask_davy  => "Davy, what would make it all right?"
-  :ask_ros   => "Aunt Ros, what would make it all right?"
-  :tin       => "I couldn't face it, so I crept out. I'm sorry."
-  :letter    => "I should have been there for that. I'm so sorry."
-  :stubs     => "You dealt with it all on your own, and I never said thank you."
-  :stopwatch => "It should have been yours. It's got your name inside."
-  :rubbing   => "It was yours before it was ours. What do you want to do?"
-  :drawing   => "It's the most beautiful thing I've ever seen."
-  :label     => "That was all your work, and I never said so. It's thriving."
+  :keep       => "Keep it, it was Dad's."
+  :sell       => "Let it go. It's done its job."
+  :sorry      => "I'm sorry. That was my fault."
+  :miss       => "I miss it every day, you know."
+  :ask_mum    => "Mum, what would make it all right?"
+  :ask_davy   => "Davy, what would make it all right?"
+  :ask_ros    => "Aunt Ros, what would make it all right?"
+  :tin        => "I couldn't face it, so I crept out. I'm sorry."
+  :letter     => "I should have been there for that. I'm so sorry."
+  :stubs      => "You dealt with it all on your own, and I never said thank you."
+  :stopwatch  => "It should have been yours. It's got your name inside."
+  :rubbing    => "It was yours before it was ours. What do you want to do?"
+  :drawing    => "It's the most beautiful thing I've ever seen."
+  :label      => "That was all your work, and I never said so. It's thriving."
+  :rota       => "I'll see to it with you every Sunday, just as he did. I promise."
+  :packet     => "I'll raise more just like it, and send them home. I promise."
+  :logbook    => "I'll take on half of it, paperwork and all. I promise."
+  :eyepiece   => "Pip shall have a good long look at it. I promise."
+  :latchkey   => "It will always be there for you, day or night. I promise."
+  :photograph => "I'll never let anyone forget it, just as it was. I promise."
 }
 
 pub type Words = saying(Saying) | own(Text)

@@ -13,6 +13,7 @@ pub table on_house(gist: Gist) -> Line {
   :yours    => ros("Kit is giving the house away now. To whom? It's very hard to point, from Mars.")
   :love     => mum("We're all fond of the house, love. That's the trouble. Is that a keep or a sell?")
   :question => mum("What would make the house all right? That's one for a quiet moment, love.")
+  :promise  => mum("That's a handsome promise about the house, love. Try it on somebody who's in.")
 }
 
 // This fits whether or not Kit has voted already.
@@ -28,6 +29,7 @@ pub table on_trifle(trifle: Trifle, gist: Gist) -> Line {
   :mustard   | :yours    => ros("I have never seen this mustard before, and I resent the suggestion.")
   :mustard   | :love     => pip("Is there no mustard on Mars? That's the saddest thing I ever heard.")
   :mustard   | :question => ros("Nothing would make this mustard all right, Kit. It is past the help of science.")
+  :mustard   | :promise  => ros("Kit is making vows to the mustard. I have known marriages built on less.")
 
   :tooth     | :keep     => pip("This was GRANDAD'S tooth? How did it get in my HEAD?")
   :tooth     | :let_go   => pip("You're right, Kit. It's been a good tooth. Goodbye, tooth.")
@@ -36,6 +38,7 @@ pub table on_trifle(trifle: Trifle, gist: Gist) -> Line {
   :tooth     | :yours    => pip("I know it's my tooth. Gran, is Kit getting enough air?")
   :tooth     | :love     => ros("Kit has been away too long. It is a tooth, and there's jam on it.")
   :tooth     | :question => pip("A toffee would fix the tooth. I keep telling everybody, and nobody has a toffee.")
+  :tooth     | :promise  => pip("You promise? About my tooth? I'm putting that under the pillow as well.")
 
   :spider    | :keep     => mum("He did talk to that spider. I thought he was talking to me.")
   :spider    | :let_go   => ros("Its job? Jean, has that spider been on the staff?")
@@ -44,6 +47,7 @@ pub table on_trifle(trifle: Trifle, gist: Gist) -> Line {
   :spider    | :yours    => pip("Mine? A whole spider? Oh, Kit. Oh, it's what I've always wanted.")
   :spider    | :love     => mum("They've nothing with legs up there, Ros. Hold the spider up.")
   :spider    | :question => pip("The spider IS all right. He'd just like a bigger saucepan.")
+  :spider    | :promise  => mum("You mustn't go promising the spider things, love. He'll only stay.")
 
   :moustache | :keep     => ros("It was not. Your father took his moustache with him. I checked.")
   :moustache | :let_go   => mum("Even Mars is against it. I'll leave a razor where he'll find it.")
@@ -52,6 +56,7 @@ pub table on_trifle(trifle: Trifle, gist: Gist) -> Line {
   :moustache | :yours    => ros("I have no moustache, Kit. It is the light in this kitchen.")
   :moustache | :love     => mum("Kit loves the moustache. Well, that's it. We'll never shift it now.")
   :moustache | :question => ros("What would make the moustache all right? Hot water, and about four minutes.")
+  :moustache | :promise  => ros("Promise that moustache nothing, Kit. It will take it as encouragement.")
 
   :smell     | :keep     => mum("It was not his smell. His was more of a creosote.")
   :smell     | :let_go   => ros("One cannot let a smell go, Kit. It has to want to leave.")
@@ -60,6 +65,7 @@ pub table on_trifle(trifle: Trifle, gist: Gist) -> Line {
   :smell     | :yours    => ros("I beg your pardon. I only arrived at four, and the smell was here.")
   :smell     | :love     => pip("Kit likes the smell. What must it be like in the rocket?")
   :smell     | :question => mum("For the smell? We've tried bicarb, love. It seemed to enjoy it.")
+  :smell     | :promise  => mum("Nobody's ever made a commitment to the smell before. It's come right out.")
 
   :gnome     | :keep     => mum("His? So THAT'S what he was laughing at, down the garden.")
   :gnome     | :let_go   => ros("I do not wish to know what that gnome's job was.")
@@ -68,6 +74,7 @@ pub table on_trifle(trifle: Trifle, gist: Gist) -> Line {
   :gnome     | :yours    => ros("I was nineteen, it was Margate, and I won him fairly. Give him here.")
   :gnome     | :love     => ros("They screen astronauts, you know. And this one likes the gnome.")
   :gnome     | :question => ros("Trousers, Kit. Trousers would make the gnome all right.")
+  :gnome     | :promise  => ros("You will promise no such thing, Kit. Not about that gnome.")
 
   :recorder  | :keep     => pip("Grandad had this in his MOUTH?")
   :recorder  | :let_go   => ros("Kit speaks for the whole solar system. Put down the recorder.")
@@ -76,6 +83,7 @@ pub table on_trifle(trifle: Trifle, gist: Gist) -> Line {
   :recorder  | :yours    => ros("If that recorder is handed to me, it will go in the range.")
   :recorder  | :love     => pip("Did you hear that? I'm big on Mars. I'm going to practise EVERY DAY.")
   :recorder  | :question => ros("Distance would make the recorder all right. You have about the right amount.")
+  :recorder  | :promise  => pip("Kit PROMISED. About my recorder. You all heard.")
 
   :marrow    | :keep     => mum("Your father's? Has Mr Pruitt been reaching through the fence?")
   :marrow    | :let_go   => ros("It has done its job, Kit. Your mother has gone quite pink.")
@@ -84,6 +92,7 @@ pub table on_trifle(trifle: Trifle, gist: Gist) -> Line {
   :marrow    | :yours    => mum("I know the marrow's meant for me, thank you. That's what worries me.")
   :marrow    | :love     => ros("Gardeners. One puts them on another world, and they pine for marrow.")
   :marrow    | :question => mum("Mince and an onion, love. It's all that anyone can do for a marrow.")
+  :marrow    | :promise  => mum("That's a lot to promise for a marrow, love. Mr Pruitt only did a ribbon.")
 }
 
 // The replies above to the sayings keep and sell pick up "it was Dad's" and "it's done its job",
@@ -92,7 +101,7 @@ pub fn on_trifle_in_own_words(trifle: Trifle, gist: Gist) -> Line {
   match gist {
     :keep => mum("Keep the {trifle.name}? Well, if it means that much to you, love.")
     :let_go => ros("There. The {trifle.name} has to go. Even Mars says so.")
-    :sorry | :thanks | :yours | :love | :question => on_trifle(trifle, gist)
+    :sorry | :thanks | :yours | :love | :question | :promise => on_trifle(trifle, gist)
   }
 }
 

@@ -1,6 +1,7 @@
 // How Mars looks: the rooms, the beans, the keepsakes and Dad's cards.
 import /src/family { Relative, quiet_length, walk_length, whistle_length }
 import /src/habitat { Keepsake, Room }
+import /src/wishes { Wish }
 
 pub fn description(room: Room) -> Text {
   match room {
@@ -69,6 +70,25 @@ pub fn keepsake(found: Keepsake) -> Text {
       + "rocket. Everyone else is along the bottom of the page, waving, with very long arms."
     :label => "The seed label from Dad's shed, which you planted without reading. 'Scarlet Ros,' "
       + "it says, in his writing. 'My sister's. Thirty years' work. I held the string.'"
+  }
+}
+
+// What a search turns up for this wish.
+pub fn thing_for(wish: Wish) -> Text {
+  match wish {
+    :clocks => "Dad's rota, folded into the bus timetable at Sundays. Seven clocks, in order, with "
+      + "the turns for each. Last of all he has put: KITCHEN, 9 TURNS, KISS JEAN."
+    :sweet_peas => "A seed packet, pushed down between two bean poles. 'Sweet peas, back door,' he "
+      + "has written. 'No use to anybody. Grow them anyway.' It still rattles."
+    :help => "Dad's logbook, from the knee pocket of the spare suit. Forty years of fuses and "
+      + "plumbers. It's all jobs that can be done by telephone, if one doesn't mind the pauses."
+    :telescope =>
+      "A brass eyepiece, wedged behind the top rung of the ladder. The first thing that "
+        + "you ever saw through it was Mars. Davy was holding you up by the pyjamas."
+    :welcome => "An iron latchkey, on a nail above the airlock. You've touched it every time you "
+      + "went out, and never turned over the tag. 'Rosalind's, when she's tall enough.'"
+    :likeness => "An old photograph, which had slid down behind the window frame. The house has "
+      + "all its slates. Behind your grandmother, a small girl is telling the photographer his job."
   }
 }
 

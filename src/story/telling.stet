@@ -1,5 +1,5 @@
 // The game's own words to the player.
-import /src/habitat { minutes_for }
+import /src/habitat { minutes_for, search_minutes }
 import /src/page { Page }
 
 pub const how_to_vote =
@@ -10,6 +10,9 @@ const how_to_ask =
   "Once you've made it up with one of them, ASK MUM, ASK DAVY or ASK ROS in their quiet moment, "
     + "and they'll say what they want for the house. The question can follow your apology at once: "
     + "waiting to hear how that went costs too long."
+
+pub const first_wish =
+  "(That's somewhere in your rooms. LOOK for the place, and SEARCH when you're there.)"
 
 pub fn add_introduction(edit page: Page, evening_number: Int) {
   page.tell("WHEN THIS REACHES YOU (evening {evening_number})")
@@ -38,6 +41,7 @@ pub fn add_help(edit page: Page) {
       "Take out a keepsake, and have something new to say ({minutes_for(:unpack)} minutes).",
     ),
     ("tend", "Tend the beans ({minutes_for(:tend)} minutes)."),
+    ("search", "Search this room for what somebody has wished for ({search_minutes} minutes)."),
     ("say", "List the things that you have to say."),
     ("say keep", "Send one of them. It takes a minute, and can't be recalled."),
     ("say ANYTHING", "Send words of your own."),
@@ -55,7 +59,7 @@ pub fn add_help(edit page: Page) {
   page.tell(how_to_ask)
   page.tell(
     "A keepsake's saying that could mend a quarrel can be said only three times, and so can each "
-      + "question."
+      + "question and each promise."
   )
 
   page.tell(
