@@ -4,7 +4,7 @@
 // The claims spell out the spec's twenty minutes, so that they check `delay` too.
 import ./evening { Evening }
 import ./family { Relative, Vote }
-import ./kitchen { Beat, Kitchen, is_well_aimed, vote_cast }
+import ./kitchen { Beat, Kitchen, is_well_aimed, is_well_promised, vote_cast }
 import ./minutes { delay }
 import ./wishes { Wish }
 import ./words { Words }
@@ -25,7 +25,8 @@ pub unique type Call {
   // In each minute, the kitchen got exactly what was said twenty minutes before, if anything.
   claim every minute, beat in @beats { beat.words() == landing(@said, minute) }
 
-  // The kitchen remembers just what has landed: the last vote, and each quarrel that was answered.
+  // The kitchen remembers just what has landed: the last vote, each quarrel that was answered, and
+  // each promise that came at the right moment.
   claim remembers(@kitchen, @beats)
 
   // What's been said, on either planet, is never changed or taken back.
@@ -41,9 +42,13 @@ spec fn landing(said: [Words?], minute: Int) -> Words? {
 }
 
 spec fn remembers(kitchen: Kitchen, beats: [Beat]) -> Bool {
-  kitchen.vote == last_vote(kitchen.tonight, beats) and every relative: Relative {
-    kitchen.mended.has(relative) == was_answered(kitchen.tonight, relative, beats)
-  }
+  kitchen.vote == last_vote(kitchen.tonight, beats)
+    and every relative: Relative {
+      kitchen.mended.has(relative) == was_answered(kitchen.tonight, relative, beats)
+    }
+    and every wish: Wish {
+      kitchen.granted.has(wish) == was_promised(kitchen.tonight, wish, beats)
+    }
 }
 
 spec fn last_vote(tonight: Evening, beats: [Beat]) -> Vote? {
@@ -55,6 +60,12 @@ spec fn was_answered(tonight: Evening, relative: Relative, beats: [Beat]) -> Boo
   last = beats.last() else return false
   is_well_aimed(tonight, relative, beats.size - 1, last.words())
     or was_answered(tonight, relative, beats[..beats.size - 1])
+}
+
+spec fn was_promised(tonight: Evening, wish: Wish, beats: [Beat]) -> Bool {
+  last = beats.last() else return false
+  is_well_promised(tonight, wish, beats.size - 1, last.words())
+    or was_promised(tonight, wish, beats[..beats.size - 1])
 }
 
 // The call begins, on Mars, as the kitchen's first words arrive.

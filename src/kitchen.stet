@@ -13,7 +13,8 @@ import ./words { Gist, Words, question_for }
 pub type Kitchen {
   pub readonly tonight: Evening,
   pub readonly mended: List<Relative> = [],
-  pub readonly vote: Vote? = none,  // The last keep or sell that Kit said about the house.
+  pub readonly granted: List<Wish> = [],  // The wishes whose promises have brought somebody round.
+  pub readonly vote: Vote? = none,        // The last keep or sell that Kit said about the house.
   pub readonly happy_accidents: List<Trifle> = [],
   answered: List<(Subject, Gist?)> = [],  // The family doesn't make the same reply twice.
 }
@@ -33,6 +34,10 @@ pub fn Kitchen.new(take tonight: Evening) -> Kitchen { Kitchen { tonight } }
 
 pub fn Kitchen.is_at_peace(self) -> Bool { Relative.all.all(relative => @mended.has(relative)) }
 
+pub fn Kitchen.has_come_round(self, relative: Relative) -> Bool {
+  @granted.any(wish => wish.holder == relative)
+}
+
 // `arriving` is all that the kitchen ever learns of Mars.
 pub fn Kitchen.live(edit self, minute: Size, arriving: Words?) -> Beat {
   claim result.words() == arriving
@@ -51,6 +56,13 @@ pub fn Kitchen.live(edit self, minute: Size, arriving: Words?) -> Beat {
     arrival.reply == [wishing.wish_line(wish)]
   }
 
+  // A promise at the right moment brings its relative round, nothing else does, and they stay
+  // round.
+  claim every wish: Wish {
+    @granted.has(wish)
+      == ((old @granted).has(wish) or is_well_promised(@tonight, wish, minute, arriving))
+  }
+
   // The house is never kept or sold on the strength of a remark about something else, or of a guess
   // at Kit's own words.
   claim if @vote != old @vote {
@@ -66,7 +78,8 @@ pub fn Kitchen.live(edit self, minute: Size, arriving: Words?) -> Beat {
   claim if result.arrival is some(arrival)
       and @tonight.scene_at(minute) is some(scene)
       and not @tonight.is_whistling(minute) {
-    arrival.heard_as == arrival.words.text() and is_reply_on(scene.subject, old self, arrival)
+    arrival.heard_as == arrival.words.text()
+      and is_reply_on(scene.subject, minute, old self, arrival)
   }
 
   // The family remembers nothing of words that the kettle drowned, or that came after bedtime.
@@ -117,6 +130,16 @@ pub spec fn is_well_aimed(
     and not tonight.is_whistling(minute)
 }
 
+pub spec fn is_well_promised(tonight: Evening, wish: Wish, minute: Int, arriving: Words?) -> Bool {
+  scene = tonight.scene_at(minute) else return false
+  if arriving != :saying(wish.promise) or tonight.is_whistling(minute) { return false }
+  match scene.subject {
+    :quiet(who, _) => who == wish.holder
+    :house(_) => minute < 270 and not (wish.holder is :davy and tonight.is_davy_out(minute))
+    :trifle(_) => false
+  }
+}
+
 spec fn wish_earned(before: Kitchen, minute: Int, arriving: Words?) -> Wish? {
   scene = try before.tonight.scene_at(minute)
   :quiet(who, _) = scene.subject else return none
@@ -135,14 +158,21 @@ pub spec fn vote_cast(tonight: Evening, minute: Int, arriving: Words?) -> Vote? 
   }
 }
 
-spec fn is_reply_on(subject: Subject, before: Kitchen, arrival: Arrival) -> Bool {
+spec fn is_reply_on(subject: Subject, minute: Int, before: Kitchen, arrival: Arrival) -> Bool {
   line = arrival.reply.first() else return false
+  if wishes.promised_by(arrival.words) is some(wish)
+      and is_well_promised(before.tonight, wish, minute, arrival.words) {
+    if before.granted.has(wish) { return line == peace.reassurance(wish.holder) }
+    return arrival.reply == wishing.coming_round(wish)
+  }
+
   understood = arrival.words.gist()
   is_repeat = before.answered.has((subject, understood))
   match (subject, understood) {
     (:house(_), _) if arrival.words.sounds_like_a_vote() => {
       arrival.reply == [replies.on_doubtful_vote()]
     }
+    (:house(_), some(:promise)) if minute >= 270 => line == wishing.too_late()
     (:house(_), _) if is_repeat => line == replies.on_repetition("house")
     (:house(_), some(gist)) => line == replies.on_house(gist)
     (:house(_), none) => line == replies.on_something_unclear("house")
@@ -208,7 +238,7 @@ fn Kitchen.hear(edit self, minute: Size, said: Words) -> Arrival {
   wish = @wish_asked_for(subject, said)
   reply: List<Line> = match subject {
     _ if wish is some(named) => [wishing.wish_line(named)]
-    some(present) => @reply(present, said)
+    some(present) => @reply_to_promise(present, minute, said) else @reply(present, said)
     none => [replies.in_the_dark()]
   }
 
@@ -219,6 +249,21 @@ fn Kitchen.wish_asked_for(self, subject: Subject?, said: Words) -> Wish? {
   some(:quiet(relative, _)) = subject else return none
   if said != :saying(question_for(relative)) or not @mended.has(relative) { return none }
   @tonight.wish_of(relative)
+}
+
+// This is none if the words are only a remark on the subject, as a badly aimed promise is.
+fn Kitchen.reply_to_promise(edit self, subject: Subject, minute: Size, said: Words) -> List<Line>? {
+  wish = try wishes.promised_by(said)
+  match subject {
+    :house(_) if minute >= evening.vote_starts => return [wishing.too_late()]
+    :house(_) => if wish.holder is :davy and @tonight.is_davy_out(minute) { return none }
+    :quiet(relative, _) => if relative != wish.holder { return none }
+    :trifle(_) => return none
+  }
+
+  if @granted.has(wish) { return [peace.reassurance(wish.holder)] }
+  @granted.push(wish)
+  wishing.coming_round(wish)
 }
 
 // Only the last word gets past the kettle.

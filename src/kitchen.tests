@@ -334,3 +334,40 @@ test "a wish is named only to that relative's question, in their ten quiet minut
     expect kitchen.mended == before.mended and kitchen.vote is none
   }
 }
+
+// This goes by what can be heard, and not by the timetable.
+test "a promise brings its relative round in just the minutes that help says, and does no more" {
+  (number, wish) = (each(1..=20), each(Wish.all))
+  subjects = subjects_by_line(Evening(number))
+  var kitchen = Kitchen(Evening(number)), ear = Ear {}
+  for minute in 0..320 {
+    var listener = copy kitchen
+    for line in kitchen.live(minute, none).talk { ear.hear(line, subjects) }
+
+    reply = listener.answer(minute, :saying(wish.promise))
+    is_on_house = ear.subject is some(:house(_))
+    is_in = wish.holder != :davy or not ear.is_davy_out
+    counts = not ear.is_whistling
+      and (ear.quiet.has(wish.holder) or (is_on_house and minute < 270 and is_in))
+
+    for relative in Relative.all {
+      expect listener.has_come_round(relative) == (counts and relative == wish.holder)
+    }
+
+    expect reply.contains("{wish.holder.title} has come round.") == counts
+    expect reply.contains("too late for promises") == (270 <= minute < 280)
+    expect listener.mended.is_empty() and listener.vote is none
+    if ear.is_davy_out { expect not reply.contains("Davy:") }
+  }
+}
+
+test "whoever has come round stays round, and isn't brought round twice" (
+  remarks: List<(evening.Minute, Words)>,
+) {
+  wish = each(Wish.all)
+  var kitchen = Kitchen(Evening(1))
+  expect kitchen.answer(122, :saying(wish.promise)).lower_ascii().starts_with(wish.holder.name)
+  expect kitchen.answer(123, :saying(wish.promise)) == peace.reassurance(wish.holder).text()
+  for (minute, said) in remarks { _ = kitchen.live(minute, said) }
+  expect kitchen.granted.count(granted => granted == wish) == 1
+}

@@ -1,7 +1,7 @@
 // What each relative wants for the house, and where on Mars the thing for it is.
 import ./family { Relative }
 import ./habitat { Room }
-import ./words { Saying }
+import ./words { Saying, Words }
 
 // On any evening, each relative holds one of their two. Finding the thing gives the promise.
 pub table Wish | holder: Relative | room: Room  | promise: Saying | thing: Str {
@@ -15,4 +15,9 @@ pub table Wish | holder: Relative | room: Room  | promise: Saying | thing: Str {
 
 pub fn open_to(relative: Relative) -> List<Wish> {
   Wish.all.filter(wish => wish.holder == relative)
+}
+
+// The wish that these words promise to meet, if they're a promise.
+pub fn promised_by(said: Words) -> Wish? {
+  Wish.all.first_where(wish => said == :saying(wish.promise))
 }

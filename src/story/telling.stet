@@ -58,6 +58,12 @@ pub fn add_help(edit page: Page) {
   page.tell(how_to_vote)
   page.tell(how_to_ask)
   page.tell(
+    "SEARCH where their wish points, and you'll have a promise to make. It brings them round if it "
+      + "lands in their quiet moment, or in talk about the house before 21:30 while they're in the "
+      + "kitchen. The kettle must be silent."
+  )
+
+  page.tell(
     "A keepsake's saying that could mend a quarrel can be said only three times, and so can each "
       + "question and each promise."
   )

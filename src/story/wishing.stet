@@ -1,6 +1,6 @@
 // What's said of the wishes, from the asking to the promise.
 import /src/family { Relative }
-import /src/lines { Line, davy, mum, ros }
+import /src/lines { Line, davy, mum, room, ros }
 import /src/wishes { Wish }
 
 // Each points to its room by something in that room's description, and in no other's.
@@ -38,4 +38,23 @@ pub table not_yet(relative: Relative) -> Line {
   :mum  => mum("I'll tell you, love. But there's something to put right first, isn't there?")
   :davy => davy("Nice of you to ask. There's something to put right first, though, isn't there?")
   :ros  => ros("A handsome question, Kit, and out of order. There is something to put right first.")
+}
+
+// These are said in a quiet moment or in talk about the house, so they mention neither.
+pub fn coming_round(wish: Wish) -> List<Line> {
+  [acceptance(wish), room("{wish.holder.title} has come round. Pip draws a tick on her wrist.")]
+}
+
+table acceptance(wish: Wish) -> Line {
+  :clocks     => mum("You found his rota. Then it's only walls, isn't it? It was the ticking I couldn't leave.")
+  :sweet_peas => mum("His sweet peas. Oh, Kit. Then I can have them round any door at all.")
+  :help       => davy("Half. You'll do half. I hadn't thought what I'd want, if I wasn't so tired.")
+  :telescope  => davy("You've still got it? She'll see where you live. Right. That's all I was after.")
+  :welcome    => ros("Mother's key. Then I needn't stand guard over the door, need I? What a relief.")
+  :likeness   => ros("You found her, at the gate. Then it is safe, whatever happens to the bricks.")
+}
+
+// This fits whoever the promise was for, and whether or not they came round earlier.
+pub fn too_late() -> Line {
+  mum("It's too late for promises now, love. It's the vote, and minds are made up.")
 }
