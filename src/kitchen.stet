@@ -34,9 +34,7 @@ pub fn Kitchen.new(take tonight: Evening) -> Kitchen { Kitchen { tonight } }
 
 pub fn Kitchen.is_at_peace(self) -> Bool { Relative.all.all(relative => @mended.has(relative)) }
 
-pub fn Kitchen.has_come_round(self, relative: Relative) -> Bool {
-  @granted.any(wish => wish.holder == relative)
-}
+pub fn Kitchen.come_round(self) -> List<Relative> { @granted.map(wish => wish.holder) }
 
 // `arriving` is all that the kitchen ever learns of Mars.
 pub fn Kitchen.live(edit self, minute: Size, arriving: Words?) -> Beat {
@@ -103,14 +101,20 @@ pub fn Kitchen.live(edit self, minute: Size, arriving: Words?) -> Beat {
         and answer == (scene.subject, said.gist()))
   }
 
-  // At bedtime, the family gives its verdict on the vote and the quarrels as they stand.
+  // At bedtime, the family gives its verdict on the vote, the quarrels and the promises as they
+  // stand.
   claim if minute == 280 {
-    result.talk.ends_with(peace.verdict((old self).is_at_peace(), old @vote))
+    result.talk.ends_with(
+      peace.verdict((old self).is_at_peace(), (old self).come_round(), old @vote)
+    )
   }
 
   var own_talk = @habit_lines(minute)
   if @tonight.scene_at(minute) is some(scene) { own_talk.append(@talk_lines(scene, minute)) }
-  if minute == evening.lights_out { own_talk.append(peace.verdict(@is_at_peace(), @vote)) }
+  if minute == evening.lights_out {
+    own_talk.append(peace.verdict(@is_at_peace(), @come_round(), @vote))
+  }
+
   said = arriving else return Beat { talk: own_talk, arrival: none }
   Beat { talk: own_talk, arrival: @hear(minute, said) }
 }
@@ -222,7 +226,7 @@ fn Kitchen.talk_lines(self, scene: Scene, minute: Size) -> List<Line> {
 
 fn Kitchen.script(self, scene: Scene) -> List<Line> {
   match scene.subject {
-    :house(topic) => talk.about_house(topic, @tonight)
+    :house(topic) => talk.about_house(topic, @tonight, @come_round())
     :trifle(trifle) => talk.about_trifle(trifle)
     :quiet(relative, round) if @mended.has(relative) => [peace.contentment(relative, round)]
     :quiet(relative, round) => [habits.confession(@tonight.grievance_of(relative), round)]

@@ -233,7 +233,7 @@ test "in every talk about the house, your own words for keep or sell get a reque
 fn subjects_by_line(tonight: Evening) -> Map<Text, Subject> {
   var subjects = Map<Text, Subject>()
   for topic in evening.HouseTalk.all {
-    for line in talk.about_house(topic, tonight) { subjects[line.words] = :house(topic) }
+    for line in talk.about_house(topic, tonight, []) { subjects[line.words] = :house(topic) }
   }
 
   for trifle in Trifle.all {
@@ -351,7 +351,7 @@ test "a promise brings its relative round in just the minutes that help says, an
       and (ear.quiet.has(wish.holder) or (is_on_house and minute < 270 and is_in))
 
     for relative in Relative.all {
-      expect listener.has_come_round(relative) == (counts and relative == wish.holder)
+      expect listener.come_round().has(relative) == (counts and relative == wish.holder)
     }
 
     expect reply.contains("{wish.holder.title} has come round.") == counts

@@ -1,5 +1,5 @@
 // Promises, and what comes of them at the vote and afterwards.
-import ./playing { Session, davys_promise_found }
+import ./playing { Session, between, davys_promise_found }
 
 test "a promise brings Davy round in his quiet moment, or in talk about the house" {
   (sent, lands) = each(("19:51", "20:11"), ("20:05", "20:25"))
@@ -8,6 +8,10 @@ test "a promise brings Davy round in his quiet moment, or in talk about the hous
   )
 
   expect ending.contains("{lands} (Davy has come round.")
+  for stale in ["Sell. I'm sorry, but sell.", "One each", "two to one"] {
+    expect not ending.contains(stale)
+  }
+
   expect ending.contains("AFTERWARDS The house is kept")
   expect ending.contains("You made up with 1 of the 3.")
 }
@@ -41,4 +45,65 @@ test "help gives search, and where promises count" {
     "It brings them round if it lands in their quiet moment, or in talk about the house before "
       + "21:30 while they're in the kitchen. The kettle must be silent."
   )
+}
+
+data Plan { mum: Bool, davy: Bool, ros: Bool }
+
+fn Plan.count(self) -> Int { [@mum, @davy, @ros].count(is_promised => is_promised) }
+
+fn each_plan() -> Plan {
+  Plan { mum: each(true, false), davy: each(true, false), ros: each(true, false) }
+}
+
+// Plays evening 1 to its end, with the promises in the plan. If there's to be no peace, somebody
+// who gets no promise gets no apology either.
+fn play(plan: Plan, is_peace: Bool, vote: Str) -> Text {
+  var game = Session(1)
+  _ = game.enter("go bunk; unpack; go store; unpack; unpack; go greenhouse; tend; tend; tend")
+  for (is_made, commands) in [
+    (plan.davy or is_peace, "wait until 18:32; say stopwatch; ask davy"),
+    (plan.mum or is_peace, "wait until 18:57; say tin; ask mum"),
+    (true, "wait until 19:13; go cupola; search"),
+    (plan.ros or is_peace, "wait until 19:24; say label; ask ros"),
+    (true, "wait until 19:38; go bunk; search"),
+    (plan.davy, "wait until 19:51; say eyepiece"),
+    (true, "wait until 20:05; go store; search"),
+    (plan.mum, "wait until 20:15; say rota"),
+    (plan.ros, "wait until 20:37; say latchkey"),
+  ] {
+    if is_made { _ = game.enter(commands) }
+  }
+
+  game.enter("wait until 21:12; say {vote}; sleep")
+}
+
+test "at the vote, each who has come round says so, and every count is true" {
+  (plan, is_peace, vote) = (each_plan(), each(true, false), each("keep", "sell", "miss"))
+  theirs = between(play(plan, is_peace, vote), "AS THEY HEARD IT", "AFTERWARDS")
+  voting = between(theirs, "21:30 Mum: Half past nine.", "The light goes off.")
+  expect voting.starts_with(" Phones down. I've come round") == plan.mum
+  expect voting.contains("21:32 Davy: I've come round. Whatever Kit says") == plan.davy
+  expect voting.contains("21:32 Davy: Sell.") == not plan.davy
+  expect voting.contains("21:35 Ros: I have come round") == plan.ros
+  expect voting.contains("21:35 Ros: Keep.") == not plan.ros
+
+  hands = [vote, if plan.davy { vote } else { "sell" }, if plan.ros { vote } else { "keep" }]
+  with_kit = if vote == "miss" { 0 } else { hands.count(hand => hand == vote) }
+  for (claimed, is_true) in [
+    ("One each", not plan.davy and not plan.ros),
+    ("Ros for keeping", not plan.ros),
+    ("Davy for selling", not plan.davy),
+    ("Davy goes with you", plan.davy),
+    ("Ros goes with you", plan.ros),
+    ("both go with you", plan.davy and plan.ros),
+    ("two to one", with_kit == 2),
+    ("three to none", with_kit == 3),
+    ("so say all of us", with_kit == 3 and plan.mum),
+  ] {
+    expect (claimed, voting.contains(claimed) and not is_true) == (claimed, false)
+  }
+
+  expect voting.contains("21:40 Mum: Kit says keep") == (vote == "keep")
+  expect voting.contains("21:40 Mum: Kit says let it go") == (vote == "sell")
+  expect voting.contains("To Kit, who asked.") == (plan.count() == 3)
 }

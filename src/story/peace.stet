@@ -61,11 +61,12 @@ pub fn tally(vote: Vote) -> Line {
   room("Pip, who is keeping score, writes KIT: {vote.name.upper_ascii()} on the back of her hand.")
 }
 
-pub fn verdict(is_peace: Bool, vote: Vote?) -> List<Line> {
+pub fn verdict(is_peace: Bool, come_round: [Relative], vote: Vote?) -> List<Line> {
   claim result[0].words.starts_with("Kit says keep") == (vote == :keep)
   claim result[0].words.starts_with("Kit says let it go") == (vote == :sell)
 
   decision: List<Line> = match (is_peace, vote) {
+    _ if Relative.all.all(relative => come_round.has(relative)) => all_round(vote)
     (true, some(:keep)) => [
       mum("Kit says keep, so we keep it."),
       davy("Good. I mean it. I'll get a ladder and have a look at that roof."),
@@ -82,11 +83,15 @@ pub fn verdict(is_peace: Bool, vote: Vote?) -> List<Line> {
       ros("I'll bring a cake."),
     ]
     (false, some(:keep)) => [
-      mum("Kit says keep, so that's two to one. We keep it."),
+      mum("Kit says keep, so that's {count(come_round.has(:davy))}. We keep it."),
       room("Coats are fetched. Everybody is very polite about the coats."),
     ]
     (false, some(:sell)) => [
-      mum("Kit says let it go, so that's two to one. I'll ring the agent."),
+      mum("Kit says let it go, so that's {count(come_round.has(:ros))}. I'll ring the agent."),
+      room("Coats are fetched. Everybody is very polite about the coats."),
+    ]
+    (false, none) if come_round.has(:davy) or come_round.has(:ros) => [
+      mum("No vote from Kit, so there's nothing to go with. We shall have to do all this again."),
       room("Coats are fetched. Everybody is very polite about the coats."),
     ]
     (false, none) => [
@@ -96,4 +101,26 @@ pub fn verdict(is_peace: Bool, vote: Vote?) -> List<Line> {
   }
 
   decision + [pip("Night, Kit. When this reaches you I'll be asleep."), room("The light goes off.")]
+}
+
+// One of Davy and Ros is with Kit from the start, so the count turns on the other.
+fn count(is_other_round: Bool) -> Str {
+  if is_other_round { "three to none" } else { "two to one" }
+}
+
+// The best ending.
+fn all_round(vote: Vote?) -> List<Line> {
+  decision = match vote {
+    some(:keep) => mum("Kit says keep, and so say all of us. I never thought I'd hear it.")
+    some(:sell) =>
+      mum("Kit says let it go, and so say all of us. We've each got what we needed out of it.")
+    none => mum("Kit never did say, and it can wait. We've each got what we came for.")
+  }
+
+  [
+    decision,
+    room("Nobody fetches a coat. Davy gets down Dad's sloe gin, and Aunt Ros finds four glasses."),
+    ros("To Kit, who asked."),
+    room("The fourth glass is stood by the bread bin, and left there for you."),
+  ]
 }

@@ -3,10 +3,10 @@
 // Davy's lines are dropped while he's out with the dog, so nothing may depend on one. No talk
 // settles its subject either, since Kit's reply can land between any two lines.
 import /src/evening { Evening, HouseTalk, Trifle }
-import /src/family { Grievance }
+import /src/family { Grievance, Relative }
 import /src/lines { Line, davy, mum, pip, room, ros }
 
-pub fn about_house(talk: HouseTalk, tonight: Evening) -> List<Line> {
+pub fn about_house(talk: HouseTalk, tonight: Evening, come_round: [Relative]) -> List<Line> {
   match talk {
     :opening => [
       mum("Is it on? Kit, love, it's about the house. Do we keep it, or do we let it go?"),
@@ -40,13 +40,29 @@ pub fn about_house(talk: HouseTalk, tonight: Evening) -> List<Line> {
       davy("There's a flat by the library with a lift. I'm only saying it exists."),
       mum("But the third stair creaks just how he left it. What do you do with a house like that?"),
     ]
-    :vote => [
-      mum("Half past nine. Phones down. It's time we said what's to be done with the house."),
-      davy("Sell. I'm sorry, but sell."),
-      ros("Keep. I am not sorry."),
-      mum("One each. This is your last chance, Kit. The house: keep it, or let it go?"),
-    ]
+    :vote => {
+      count = standing(come_round.has(:davy), come_round.has(:ros))
+      Relative.all.map(relative => declaration(relative, come_round.has(relative)))
+        + [mum("{count} This is your last chance, Kit. The house: keep it, or let it go?")]
+    }
   }
+}
+
+// Mum opens the vote, and has none of her own.
+table declaration(relative: Relative, has_come_round: Bool) -> Line {
+  :mum  | false => mum("Half past nine. Phones down. It's time we said what's to be done with the house.")
+  :mum  | true  => mum("Half past nine. Phones down. I've come round, and I'll be happy either way. Now, the house.")
+  :davy | false => davy("Sell. I'm sorry, but sell.")
+  :davy | true  => davy("I've come round. Whatever Kit says, that's my vote.")
+  :ros  | false => ros("Keep. I am not sorry.")
+  :ros  | true  => ros("I have come round, and I'll thank you not to stare. I go with Kit.")
+}
+
+table standing(is_davy_round: Bool, is_ros_round: Bool) -> Str {
+  false | false => "One each."
+  true  | false => "That's Ros for keeping, and Davy goes with you."
+  false | true  => "That's Davy for selling, and Ros goes with you."
+  true  | true  => "They both go with you."
 }
 
 // Each grievance is aired in the opening, so that the player can tell which keepsake answers it.
