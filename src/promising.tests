@@ -12,8 +12,14 @@ test "a promise brings Davy round in his quiet moment, or in talk about the hous
     expect not ending.contains(stale)
   }
 
-  expect ending.contains("AFTERWARDS The house is kept")
-  expect ending.contains("You made up with 1 of the 3.")
+  expect between(ending, "AFTERWARDS ", " There was a way")
+    == "The house is kept, and not everybody comes to it. "
+      + "Mum says that it was lovely to hear from you. There was a moment, over the peas. "
+      + "You time things for Davy now. A Martian sunset, he tells people, is two hours of blue. "
+      + "Aunt Ros sends a card at Christmas, signed in full. She was nearly human over her tea. "
+      + "The eyepiece comes home, as promised. The loft is Pip's observatory now, and Davy holds her "
+      + "up by the pyjamas. The beans got nothing from you tonight, and don't bring it up. "
+      + "You made up with 1 of the 3."
 }
 
 test "it doesn't on a trifle, or while he's out, or from half past nine" {
@@ -27,6 +33,7 @@ test "it doesn't on a trifle, or while he's out, or from half past nine" {
   expect ending.contains("21:30 Mum: It's too late for promises now")
   expect ending.contains("21:32 Davy: Sell. I'm sorry, but sell.")
   expect ending.contains("AFTERWARDS The offer lapses.") and not ending.contains("come round")
+  expect not between(ending, "AFTERWARDS", "THE END").contains("promise")
 }
 
 test "a promise that missed him isn't taken for a repeat when he's back" {
@@ -106,4 +113,32 @@ test "at the vote, each who has come round says so, and every count is true" {
   expect voting.contains("21:40 Mum: Kit says keep") == (vote == "keep")
   expect voting.contains("21:40 Mum: Kit says let it go") == (vote == "sell")
   expect voting.contains("To Kit, who asked.") == (plan.count() == 3)
+}
+
+test "the epilogue has each promise that brought somebody round, as fits the house" {
+  (plan, is_peace) = (each_plan(), each(true, false))
+  (vote, house, mums, davys, ross) = each(
+    ("keep", "The house is kept", "goes round the house", "Pip's observatory", "lets herself in"),
+    ("sell", "The house is sold", "go to Mum's flat", "The new people lend", "Mum's new door"),
+    ("miss", "", "the house is waiting", "is still theirs", "Whichever door"),
+  )
+
+  afterwards = between(play(plan, is_peace, vote), "AFTERWARDS ", " THE END.")
+  has_peace = is_peace or plan.count() == 3
+  undecided = if has_peace { "The house is never quite decided." } else { "The offer lapses." }
+  expect afterwards.starts_with(if house.is_empty() { undecided } else { house })
+  expect Plan {
+    mum: afterwards.contains(mums),
+    davy: afterwards.contains(davys),
+    ros: afterwards.contains(ross),
+  } == plan
+
+  expect afterwards.count("promised") == plan.count()
+
+  expect afterwards.contains("All three came round.") == (plan.count() == 3)
+  expect afterwards.ends_with("You have made peace.") == has_peace
+  tally = ["none", "one", "two", "three"][plan.count()]
+  expect afterwards.contains(
+    "Of the three, {tally} came round about the house. All three could have"
+  ) == (has_peace and plan.count() < 3)
 }

@@ -2,6 +2,7 @@
 import /src/evening { Trifle }
 import /src/family { Grievance, Relative, Vote }
 import /src/kitchen { Kitchen }
+import /src/wishes { Wish }
 
 pub fn paragraphs(kitchen: Kitchen, tendings: Size) -> List<Text> {
   // It opens with the house, which goes the way that Kit voted.
@@ -12,20 +13,45 @@ pub fn paragraphs(kitchen: Kitchen, tendings: Size) -> List<Text> {
   claim (result.last() == "You have made peace. THE END.")
     == every relative: Relative { kitchen.mended.has(relative) }
 
+  // It tells what came of each promise that brought somebody round.
+  claim every wish in kitchen.granted { result.has(promise_kept(wish, kitchen.vote)) }
+
   var told: List<Text> = [house(kitchen.is_at_peace(), kitchen.vote)]
   for relative in Relative.all {
     grievance = kitchen.tonight.grievance_of(relative)
     told.push(if kitchen.mended.has(relative) { mended(grievance) } else { unmended(relative) })
   }
 
+  told.append(kitchen.granted.map(wish => promise_kept(wish, kitchen.vote)))
   if not kitchen.happy_accidents.is_empty() {
     told.push("And by pure misunderstanding: {kitchen.happy_accidents.map(legacy).join(" ")}")
   }
 
   told.push(beans(tendings))
+  if reckoning(kitchen) is some(text) { told.push(text) }
   told.push(last_word(kitchen))
   told
 }
+
+// The best ending, or how far a peace fell short of it.
+fn reckoning(kitchen: Kitchen) -> Text? {
+  count = Relative.all.count(relative => kitchen.come_round().has(relative))
+  if count == 3 { return best_ending }
+  if not kitchen.is_at_peace() { return none }
+  "Of the three, {in_words(count)} came round about the house. All three could have: ask what "
+    + "would make it all right, and try again with --evening {kitchen.tonight.number}."
+}
+
+table in_words(count: Int) -> Str {
+  0    => "none"
+  1    => "one"
+  else => "two"
+}
+
+const best_ending =
+  "All three came round. They ring every Sunday now, all at once, with nothing to decide. They've "
+    + "learned to leave gaps for you, forty minutes on, and you've learned to land in them. It's "
+    + "the best that this evening could have gone."
 
 fn last_word(kitchen: Kitchen) -> Text {
   if kitchen.is_at_peace() { return "You have made peace. THE END." }
@@ -51,6 +77,32 @@ table mended(grievance: Grievance) -> Str {
   :beans      => "The first named variety on Mars is the Scarlet Ros. She pretends not to have kept the newspaper."
 }
 
+table promise_kept(wish: Wish, vote: Vote?) -> Str {
+  :clocks     | some(:keep) => "As promised, you read Mum the rota every Sunday, and she goes round the house with the key. Every clock is twenty minutes slow."
+  :clocks     | some(:sell) => "All seven clocks go to Mum's flat. As promised, you read her the rota every Sunday. The neighbours move."
+  :clocks     | none        => "As promised, you read Mum the rota every Sunday. Whatever the house is waiting for, it knows the time."
+
+  :sweet_peas | some(:keep) => "The sweet peas that you promised come home as seed, and go up round the back door as if they'd never been away."
+  :sweet_peas | some(:sell) => "The sweet peas that you promised come home as seed. Mum grows them on her balcony, and posts a few through her old letterbox."
+  :sweet_peas | none        => "The sweet peas that you promised come home as seed. Mum sows them in pots, so that they can stay or go."
+
+  :help       | some(:keep) => "You take half of the logbook, as promised. The roofer has never been chased from Mars before, and comes at once."
+  :help       | some(:sell) => "You take half of the logbook, as promised, and all of the solicitor. On moving day, Davy has time for lunch."
+  :help       | none        => "You take half of the logbook, as promised. Nothing is settled, but Davy finds that he can bear it in halves."
+
+  :telescope  | some(:keep) => "The eyepiece comes home, as promised. The loft is Pip's observatory now, and Davy holds her up by the pyjamas."
+  :telescope  | some(:sell) => "The eyepiece comes home, as promised. The new people lend Davy and Pip the loft for a night, and she finds you first go."
+  :telescope  | none        => "The eyepiece comes home, as promised. While the loft is still theirs, Davy shows Pip where you live. She waves."
+
+  :welcome    | some(:keep) => "The latchkey that you promised still turns. Aunt Ros lets herself in at all hours, and is never once remarked on."
+  :welcome    | some(:sell) => "Davy moves the old lock to Mum's new door, so that the latchkey you promised still turns. Aunt Ros never knocks again."
+  :welcome    | none        => "Aunt Ros wears the latchkey that you promised on a ribbon. Whichever door it comes to, she's told, it will be made to fit."
+
+  :likeness   | some(:keep) => "You send the photograph, as promised. Aunt Ros hangs it in the hall, and has the gate put back to match."
+  :likeness   | some(:sell) => "You send the photograph, as promised. The new people ask for a copy, and Aunt Ros goes to tea to explain it."
+  :likeness   | none        => "You send the photograph, as promised. Whatever becomes of the house, Aunt Ros has got it down, room by room, on the back."
+}
+
 table unmended(relative: Relative) -> Str {
   :mum  => "Mum says that it was lovely to hear from you. There was a moment, over the peas."
   :davy => "Davy drives home with the radio off. He'd have listened, down on the mat with the dog."
@@ -72,4 +124,10 @@ table beans(tendings: Size) -> Str {
   0     => "The beans got nothing from you tonight, and don't bring it up."
   1..=5 => "In the greenhouse, the beans go on climbing in the dark."
   else  => "The beans have never been so fussed over. There'll be enough for a plateful."
+}
+
+test "each promise has its own outcome for a house kept, sold and undecided" {
+  votes: List<Vote?> = [:keep, :sell, none]
+  outcomes = Wish.all.flat_map(wish => votes.map(vote => promise_kept(wish, vote)))
+  expect Set.of(outcomes).size == 18
 }
