@@ -1,11 +1,15 @@
-// Every evening has a reachable peace, with clues enough to time it.
+// Every evening has a reachable peace, with clues enough to time it, and on every evening all
+// three can be brought round.
 //
 // This plays each one as an attentive player would. The player knows nothing of the program's
 // tables or state: it reads the printed pages, and types commands.
 import ./command
 import ./evening
+import ./family
 import ./game { Game }
 import ./page { Page, Paragraph }
+import ./playing { landmarks }
+import ./words { plain_words }
 
 // What it takes a person's English to see: which line from the kitchen each of Dad's cards is
 // about.
@@ -61,12 +65,12 @@ fn Player.answer(self, card: Card) -> Text {
   panic("nothing answers {card.name}")
 }
 
-// Whether words sent now would land in the ten minutes that the card promises.
-fn Player.is_time_for(self, card: Card, lead: Int) -> Bool {
+// Whether this many remarks, sent from now, would land in the ten minutes that the card promises.
+fn Player.is_time_for(self, card: Card, lead: Int, remarks: Int = 1) -> Bool {
   sign = @seen.last_where(line => line.text.starts_with("(") and line.text.contains(card.sign))
     else return false
 
-  0 <= @now() + 20 - (minutes_in(sign.margin) + lead) < 10
+  0 <= @now() + 20 - (minutes_in(sign.margin) + lead) <= 10 - remarks
 }
 
 // Whether the page that the command prints says that there's more to unpack.
@@ -79,7 +83,7 @@ fn Player.is_told_of_more(edit self, line: Str) -> Bool {
 }
 
 // Unpacks only for as long as the game says that there's more.
-fn Player.search(edit self) {
+fn Player.unpack_everything(edit self) {
   for room in ["bunk", "store", "cupola", "greenhouse"] {
     var is_more = @is_told_of_more("go {room}")
     while is_more { is_more = @is_told_of_more("unpack") }
@@ -93,7 +97,7 @@ fn play_attentively(number: evening.Number, first_command: Str) -> Text {
   (game, opening) = Game.start(number)
   var player = Player { game, seen: opening.paragraphs }
   player.enter(first_command)
-  player.search()
+  player.unpack_everything()
 
   var plans = Card.all.map(card => (card, player.lead(card), player.answer(card)))
   while not plans.is_empty() and not player.game.is_over() {
@@ -121,5 +125,123 @@ test "so does one who lets the first hundred minutes go by" {
   for number in 1..=evening.count {
     expect (number, play_attentively(number, "wait 100"))
       == (number, "You have made peace. THE END.\n\n")
+  }
+}
+
+const rooms: List<Text> = ["greenhouse", "bunk", "store", "cupola"]
+
+// How far the player has got with one relative.
+type Stage =
+  | unasked
+  | asked
+  | guessing(room: Text)
+  | seeking(room: Text)
+  | holding(promise: Text)
+  | done
+
+data Errand { card: Card, lead: Int, stage: Stage = :unasked }
+
+// The room that this relative's answer points to, once it has been heard.
+fn Player.room_wished_for(self, card: Card) -> Text? {
+  name = card.speaker.replace(":", ",")
+  asked = try @seen.find_last_where(
+    line => line.margin.starts_with(">") and line.text.contains("{name} what")
+  )
+  told = plain_words(@seen[asked + 1].text)
+  rooms.first_where(room => {
+    look = @seen.first_where(paragraph => paragraph.text.starts_with("{room.upper_ascii()}. "))
+      else panic("no {room}")
+    plain_words(look.text).any(word => landmarks.has(word) and told.has(word))
+  })
+}
+
+fn Player.room(self) -> Text {
+  look = @seen.last_where(
+    paragraph => rooms.any(room => paragraph.text.starts_with("{room.upper_ascii()}. "))
+  ) else panic("no room")
+  look.text.cut('.').0.lower_ascii()
+}
+
+// Returns the name of the promise that was found, if any.
+fn Player.search(edit self) -> Text? {
+  start = @seen.size
+  @enter("search")
+  @seen[start..]
+    .filter_map(paragraph => paragraph.text.strip_prefix("Now you can SAY "))
+    .first()
+    .map(offer => copy offer.cut(':').0)
+}
+
+// Says whatever is due to this relative now, and returns whether there was anything.
+fn Player.speak(edit self, edit errand: Errand) -> Bool {
+  match errand.stage {
+    :unasked if @is_time_for(errand.card, errand.lead, remarks: 2) => {
+      @enter("say {@answer(errand.card)}")
+      @enter("ask {errand.card.name}")
+      errand.stage = :asked
+    }
+    :holding(promise) if @is_time_for(errand.card, errand.lead) => {
+      @enter("say {promise}")
+      errand.stage = :done
+    }
+    else => return false
+  }
+
+  true
+}
+
+// Takes one step towards this relative's promise, by way of the wrong room, if there's one to take.
+fn Player.seek(edit self, edit errand: Errand, wrong_room: Str) -> Bool {
+  if errand.stage is :asked and @room_wished_for(errand.card) is some(room) {
+    errand.stage = :guessing(room)
+  }
+
+  match errand.stage {
+    :guessing(_) if @room() != wrong_room => @enter("go {wrong_room}")
+    :guessing(room) => {
+      expect @search() is none
+      errand.stage = :seeking(room)
+    }
+    :seeking(room) if @room() != room => @enter("go {room}")
+    :seeking(_) => errand.stage = :holding(@search() else panic("the wish misled"))
+    else => return false
+  }
+
+  true
+}
+
+// Sends each apology, question and promise once, and returns how the evening ended.
+fn play_second_act(number: evening.Number) -> Text {
+  (game, opening) = Game.start(number)
+  var player = Player { game, seen: opening.paragraphs }
+  player.unpack_everything()
+
+  // This isn't knowledge that helps: it's to make sure that each first guess is wasted.
+  tonight = evening.Evening(number)
+  wrong_room = rooms.first_where(
+    room => not family.Relative.all.any(who => tonight.wish_of(who).room.name == room)
+  ) else panic("no fourth room")
+
+  var errands = Card.all.map(card => Errand { card, lead: player.lead(card) })
+  while not errands.all(errand => errand.stage is :done) and not player.game.is_over() {
+    var has_acted = false
+    for edit errand in errands { has_acted = has_acted or player.speak(edit errand) }
+    for edit errand in errands {
+      has_acted = has_acted or player.seek(edit errand, wrong_room)
+    }
+
+    if not has_acted { player.enter("wait 5") }
+  }
+
+  if not player.game.is_over() { player.enter("sleep") }
+  Page { paragraphs: player.seen.last_items(4) }.text()
+}
+
+test "one who unpacks everything, and searches a wrong room for each wish, brings all three round" {
+  set_time_limit(300s)
+  for number in 1..=evening.count {
+    ending = play_second_act(number)
+    expect (number, ending.starts_with("All three came round.")) == (number, true)
+    expect ending.ends_with("You have made peace. THE END.\n\n")
   }
 }

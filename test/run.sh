@@ -38,6 +38,49 @@ expect_text 'The house is sold, kindly.'
 expect_text 'You have made peace.'
 if grep -q '.\{79\}' out; then echo 'a line is too wide for a terminal'; exit 1; fi
 
+# The second act, played to the best ending.
+"$PROGRAM" --evening 1 > out <<'END'
+go bunk
+unpack
+go store
+unpack
+unpack
+go greenhouse
+tend
+tend
+tend
+wait until 18:32
+say stopwatch
+ask davy
+wait until 18:57
+say tin
+ask mum
+wait until 19:13
+go cupola
+search
+wait until 19:24
+say label
+ask ros
+wait until 19:38
+go bunk
+search
+wait until 19:51
+say eyepiece
+wait until 20:05
+go store
+search
+wait until 20:15
+say rota
+notes
+wait until 20:37
+say latchkey
+sleep
+END
+expect_text 'The house is never quite decided.'
+expect_text 'All three came round.'
+expect_text 'You have made peace. THE END.'
+if grep -q '.\{79\}' out; then echo 'a line is too wide for a terminal'; exit 1; fi
+
 # Bytes that aren't text, a speech of three megabytes, and a great many commands that take no time.
 {
   printf 'say \377\376 mustard \033[2J\n'
@@ -58,6 +101,21 @@ if grep -q "$(printf '\033')" out; then echo 'an escape was printed'; exit 1; fi
 } | "$PROGRAM" --evening 1 > out
 expect_text "That won't count as a vote."
 expect_text "21:32  Mum: I shan't guess at that"
+expect_text 'The offer lapses.'
+
+# An ask and a search as long, and a sell that's padded out before its buyer.
+{
+  for verb in ask search; do
+    printf '%s ' "$verb"
+    yes mum | head -n 750000 | tr '\n' ' '
+    echo
+  done
+  printf 'wait until 21:12\nsay sell '
+  yes the | head -n 750000 | tr '\n' ' '
+  printf 'house to Davy\nsleep\n'
+} | "$PROGRAM" --evening 1 > out
+expect_text "There's one question, and three people"
+expect_text 'Search for what?'
 expect_text 'The offer lapses.'
 
 "$PROGRAM" --help > out
