@@ -16,6 +16,9 @@ pub fn paragraphs(kitchen: Kitchen, tendings: Size) -> List<Text> {
   // It tells what came of each promise that brought somebody round.
   claim every wish in kitchen.granted { result.has(promise_kept(wish, kitchen.vote)) }
 
+  // It has the best ending if all three came round, and only then.
+  claim result.has(best_ending) == every relative: Relative { kitchen.come_round().has(relative) }
+
   var told: List<Text> = [house(kitchen.is_at_peace(), kitchen.vote)]
   for relative in Relative.all {
     grievance = kitchen.tonight.grievance_of(relative)

@@ -82,20 +82,8 @@ pub fn verdict(is_peace: Bool, come_round: [Relative], vote: Vote?) -> List<Line
       davy("The agent can wait. Same time next Sunday?"),
       ros("I'll bring a cake."),
     ]
-    (false, some(:keep)) => [
-      mum("Kit says keep, so that's {count(come_round.has(:davy))}. We keep it."),
-      room("Coats are fetched. Everybody is very polite about the coats."),
-    ]
-    (false, some(:sell)) => [
-      mum("Kit says let it go, so that's {count(come_round.has(:ros))}. I'll ring the agent."),
-      room("Coats are fetched. Everybody is very polite about the coats."),
-    ]
-    (false, none) if come_round.has(:davy) or come_round.has(:ros) => [
-      mum("No vote from Kit, so there's nothing to go with. We shall have to do all this again."),
-      room("Coats are fetched. Everybody is very polite about the coats."),
-    ]
-    (false, none) => [
-      mum("One each, and no vote from Kit. We shall have to go through all this again."),
+    (false, _) => [
+      show_of_hands(come_round, vote),
       room("Coats are fetched. Everybody is very polite about the coats."),
     ]
   }
@@ -104,8 +92,21 @@ pub fn verdict(is_peace: Bool, come_round: [Relative], vote: Vote?) -> List<Line
 }
 
 // One of Davy and Ros is with Kit from the start, so the count turns on the other.
-fn count(is_other_round: Bool) -> Str {
-  if is_other_round { "three to none" } else { "two to one" }
+fn show_of_hands(come_round: [Relative], vote: Vote?) -> Line {
+  claim result.words.starts_with("Kit says keep") == (vote == :keep)
+  claim result.words.starts_with("Kit says let it go") == (vote == :sell)
+
+  match vote {
+    some(:keep) if come_round.has(:davy) =>
+      mum("Kit says keep, so that's three to none. We keep it.")
+    some(:keep) => mum("Kit says keep, so that's two to one. We keep it.")
+    some(:sell) if come_round.has(:ros) =>
+      mum("Kit says let it go, so that's three to none. I'll ring the agent.")
+    some(:sell) => mum("Kit says let it go, so that's two to one. I'll ring the agent.")
+    none if come_round.has(:davy) or come_round.has(:ros) =>
+      mum("No vote from Kit, so there's nothing to go with. We shall have to do all this again.")
+    none => mum("One each, and no vote from Kit. We shall have to go through all this again.")
+  }
 }
 
 // The best ending.
