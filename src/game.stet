@@ -62,13 +62,10 @@ pub fn Game.play(edit self, command: Command) -> Page {
   claim @has_quit == (command is :quit)
 
   // A promise is gained exactly by searching the right room, once its wish has reached Mars.
-  claim every wish: Wish {
-    @home.provided_for.has(wish)
-      == ((old @home.provided_for).has(wish)
-        or (command is :search
-          and may_search(old @call, old @home)
-          and @call.wishes_heard().has(wish)
-          and wish.room == old @home.room))
+  claim if command is :search {
+    finds(old @call, @call, old @home, @home)
+  } else {
+    @home.provided_for == old @home.provided_for
   }
 
   // Waits and chores run the call's clock, and with it the kitchen, for as long as they take.
@@ -137,11 +134,7 @@ pub fn Game.play(edit self, command: Command) -> Page {
     :wait_until(_) => page.tell("It's {on_clock(@call.now())} already.")
     :sleep => {
       page.tell("You doze with the earpiece in, and the evening washes over you.")
-      while not @is_over() {
-        invariant is_silent_since(old @call, @call)
-
-        @call.pass_minute(none)
-      }
+      while not @is_over() { @call.pass_minute(none) }
     }
     :help => telling.add_help(edit page)
     :quit => {
@@ -163,6 +156,16 @@ spec fn has_run_for(before: Call, after: Call, length: Int) -> Bool {
 
 spec fn may_search(call: Call, home: Habitat) -> Bool {
   any wish in call.wishes_heard() { not home.provided_for.has(wish) }
+}
+
+spec fn finds(start: Call, end: Call, before: Habitat, after: Habitat) -> Bool {
+  every wish: Wish {
+    after.provided_for.has(wish)
+      == (before.provided_for.has(wish)
+        or (may_search(start, before)
+          and end.wishes_heard().has(wish)
+          and wish.room == before.room))
+  }
 }
 
 spec fn is_free(command: Command, home: Habitat) -> Bool {
@@ -226,6 +229,9 @@ fn Game.work(edit self, chore: Chore, edit page: Page) {
 }
 
 fn Game.search(edit self, edit page: Page) {
+  claim finds(old @call, @call, old @home, @home)
+  claim has_run_for(old @call, @call, if may_search(old @call, old @home) { 6 } else { 0 })
+  claim is_silent_since(old @call, @call)
   claim shows_news(page.paragraphs, @call, old @call.now())
 
   if not @home.has_reason_to_search(@call.wishes_heard()) {
