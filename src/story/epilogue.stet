@@ -52,7 +52,7 @@ table in_words(count: Int) -> Str {
 }
 
 const best_ending =
-  "All three came round. They ring every Sunday now, all at once, with nothing to decide. They've "
+  "All three came round. They ring most evenings now, all at once, about nothing at all. They've "
     + "learned to leave gaps for you, forty minutes on, and you've learned to land in them. It's "
     + "the best that this evening could have gone."
 
