@@ -45,8 +45,8 @@ the evening as you heard it and as they did.
   route, such as straight from the script, is only tested.
 - **What you send.** `say` sends your words once and takes a minute, unless there are none (a name
   or a number alone counts as none), or it's a saying that you haven't found or have used up. `ask`
-  sends a question in the same way, and nothing else sends anything. An apology, a question or a
-  promise goes at most three times, and each time the page says truly how many tries are left.
+  sends a question in the same way, and nothing else sends anything. A question, a promise or a saying
+  that can mend a quarrel goes at most three times, and each time the page says truly how many are left.
   Nothing that's been said on either planet is changed or taken back, and what's on its way when the
   call ends still lands. No command loses a keepsake. Reading what you type, which question is whose,
   and finding the keepsakes are only tested.
