@@ -1,10 +1,10 @@
 # Notes
 
 ## Open questions
-- Should Mum vote once she has come round? The ticket has only Davy or Ros go with my choice, so she
-  says that she has come round and still doesn't vote. A count is of Davy, Ros and me.
-- Should somebody say that a promise is too late even after 21:40? They're in bed, so for now it
-  reaches only the dog, as any words do.
+- Should the notes say "Past mending tonight." as soon as the last try is sent? The ticket says so of a
+  saying with no tries left, but that try may yet mend the quarrel (rule 13), and to say whether it will
+  would bring news early (rule 1). So for now they say "Not made up yet." until it's heard to land,
+  forty minutes after it's sent.
 
 ## Rules that must always hold
 1. Nobody reacts to words that haven't reached them. Mine take exactly twenty minutes to get home,
@@ -26,11 +26,14 @@
     moment, or in talk about the house before 21:30 while they're in the kitchen. They stay round.
 12. On every evening I can bring all three round from what the game shows me, even if I unpack
     everything first and search one wrong room for each wish.
+13. Whatever the notes call made up, come round or past mending, the ending bears out.
+14. Reading the notes takes no time, and changes nothing.
 
 ## Other rules
 These give some of the puzzle away.
 - The kitchen sits down at 17:00, votes from 21:30 and goes to bed at 21:40. You play from 17:20 to
-  22:00. Words that land after bedtime reach only the dog, and show only in their half of the ending.
+  22:00. Words that land after bedtime, promises too, reach only the dog, and show only in their half
+  of the ending.
 - An evening's number settles the order and length of the talk, and which of two grievances and
   two wishes each relative has. The habits are the same on every evening, and the first subject after
   the opening is always the mustard.
@@ -64,8 +67,9 @@ These give some of the puzzle away.
 - A promise never votes or mends a quarrel. From 21:30 until bedtime, Mum says each time that it's too
   late. Where it would count, one that's made again gets a reassurance. Anywhere else it's a remark on
   the subject. `help` says where promises count.
-- At the vote, each who has come round says so, and Davy or Ros then goes with your choice. Any count
-  that's spoken is true. The epilogue tells what came of each promise that brought someone round.
+- At the vote, each who has come round says so, and Davy or Ros then goes with your choice. Mum has no
+  vote, even once she has come round. Any count that's spoken is true, and is of Davy, Ros and you.
+  The epilogue tells what came of each promise that brought someone round.
   All three earn the best ending, whatever becomes of the house. After a peace with fewer, the
   epilogue says how many came round, and that all could have.
 - Words of your own that speak of keeping or selling go as typed, and you're told at once that they
@@ -78,6 +82,12 @@ These give some of the puzzle away.
 - A saying can be addressed, as in `say tin to Mum` or `say to Mum: sell`, but everybody hears it.
   `talk`, and a `say` with only a name, a number or punctuation, send nothing and list your sayings.
 - You hear the kitchen, and can speak, from every room. Looking, notes and refused commands take no time.
+- From the start, with or without Dad's card, `notes` has a `Now:` line directly under each name, and
+  `help` says so. It reads "Made up at 18:52.", "Made up at 18:52, and came round at 20:11.", "Past
+  mending tonight." or "Not made up yet." A time is the kitchen's minute, and a repeat doesn't move it.
+- That line goes only by what has reached Mars, even if the kitchen is further on. An unmended quarrel
+  is past mending once you've heard all three tries of the saying that answers it land, drowned or not,
+  or heard that relative's third quiet moment end.
 - Reading, opening or looking at your notes does what `notes` does, in any room.
 - A chore that's begun in the call's last minutes is finished, but the call still ends at 22:00.
 - `sleep` and `quit` can't be undone, so they're refused if anything follows them on the line.
