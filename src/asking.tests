@@ -81,7 +81,7 @@ test "a question a minute behind the apology gets the wish, which takes twenty m
   expect page.contains("18:52 Davy: You hang on to it for me.") and not names_a_wish(page)
   expect not names_a_wish(game.enter("notes"))
   expect game.enter("wait 1").contains("18:53 Davy: {davys_wish}")
-  expect between(game.enter("notes"), "DAVY Said", "AUNT ROS").contains("Wish: \"{davys_wish}")
+  expect between(game.enter("notes"), "DAVY Now", "AUNT ROS").contains("Wish: \"{davys_wish}")
 }
 
 test "a question ahead of the apology gets no wish, until it's asked again" {

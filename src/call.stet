@@ -6,6 +6,7 @@ import ./evening { Evening }
 import ./family { Relative, Vote }
 import ./kitchen { Beat, Kitchen, is_well_aimed, is_well_promised, vote_cast }
 import ./minutes { delay }
+import ./standing { Standing }
 import ./wishes { Wish }
 import ./words { Words }
 
@@ -101,6 +102,11 @@ pub fn Call.wishes_heard(self) -> List<Wish> {
   }
 
   @beats[..max(@now() - delay + 1, 0)].filter_map(beat => beat.wish())
+}
+
+// Where Kit stands with this relative, going only by what has reached Mars.
+pub fn Call.standing_with(self, relative: Relative) -> Standing {
+  standing.of(relative, @beats[..max(@now() - delay + 1, 0)])
 }
 
 // The whole evening, once there's nothing left to hide.

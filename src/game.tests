@@ -186,7 +186,8 @@ test "the notes hold only what you've found and heard" {
   expect game.enter("go bunk; unpack; wait until 17:32; notes").contains("Began: Not that")
   expect game.enter("wait 1; notes").contains("Proposed during peas.' Began: 17:13 DAVY")
   expect not game.enter("wait until 17:49; notes").contains("funeral")
-  expect game.enter("say miss; notes").contains("MUM Said: \"I kept a chair for Kit at the funeral")
+  expect game.enter("say miss; notes")
+    .contains("MUM Now: Not made up yet. Said: \"I kept a chair for Kit at the funeral")
   expect game.enter("notes").contains("On its way, to land at 18:09: \"I miss it")
   expect not game.enter("wait until 18:09; notes").contains("On its way")
 }
@@ -197,9 +198,9 @@ test "the notes keep every sign of a habit that you've heard, under the right na
   notes = game.enter("notes")
   ending = between(game.enter("sleep"), "AS THEY HEARD IT", "AFTERWARDS")
   for (heading, next, sign) in [
-    ("MUM Said", "DAVY Said", " (Mum tips a trug"),
-    ("DAVY Said", "AUNT ROS Said", " (Bishop the dog drops"),
-    ("AUNT ROS Said", "[It's", " (Aunt Ros puts the kettle"),
+    ("MUM Now", "DAVY Now", " (Mum tips a trug"),
+    ("DAVY Now", "AUNT ROS Now", " (Bishop the dog drops"),
+    ("AUNT ROS Now", "[It's", " (Aunt Ros puts the kettle"),
   ] {
     times = ending.split_text(sign).list()[..3].map(before => copy before.last_bytes(5))
     expect between(notes, heading, next).trim().ends_with("Began: {times.join(", ")}")

@@ -23,12 +23,22 @@ pub type Kitchen {
 // that.
 pub data Beat { talk: List<Line>, arrival: Arrival? }
 
-// `heard_as` is as much of the words as could be made out. `wish` is the one that the reply names.
-pub data Arrival { words: Words, heard_as: Text, reply: List<Line>, wish: Wish? = none }
+pub data Arrival {
+  words: Words,
+  heard_as: Text,  // As much of the words as could be made out.
+  reply: List<Line>,
+  wish: Wish? = none,       // The one that the reply names.
+  mends: Relative? = none,  // Whose quarrel the words mend. A repeat mends none.
+  grants: Wish? = none,     // Likewise, the wish whose holder they bring round.
+}
 
 pub fn Beat.words(self) -> Words? { @arrival?.words }
 
 pub fn Beat.wish(self) -> Wish? { @arrival?.wish }
+
+pub fn Beat.mends(self) -> Relative? { @arrival?.mends }
+
+pub fn Beat.grants(self) -> Wish? { @arrival?.grants }
 
 pub fn Kitchen.new(take tonight: Evening) -> Kitchen { Kitchen { tonight } }
 
@@ -240,13 +250,15 @@ fn Kitchen.hear(edit self, minute: Size, said: Words) -> Arrival {
 
   subject = @tonight.scene_at(minute)?.subject
   wish = @wish_asked_for(subject, said)
+  (mended_before, granted_before) = (@mended.size, @granted.size)
   reply: List<Line> = match subject {
     _ if wish is some(named) => [wishing.wish_line(named)]
     some(present) => @reply_to_promise(present, minute, said) else @reply(present, said)
     none => [replies.in_the_dark()]
   }
 
-  Arrival { words: said, heard_as: said.text(), reply, wish }
+  (mends, grants) = (@mended.get(mended_before), @granted.get(granted_before))
+  Arrival { words: said, heard_as: said.text(), reply, wish, mends, grants }
 }
 
 fn Kitchen.wish_asked_for(self, subject: Subject?, said: Words) -> Wish? {

@@ -5,6 +5,7 @@ import ./habitat { Habitat }
 import ./lines { Line }
 import ./minutes { delay, on_clock }
 import ./page { Page }
+import ./standing { Standing }
 import ./story/habits
 import ./story/rooms
 import ./story/talk
@@ -16,6 +17,7 @@ pub fn add(edit page: Page, call: Call, home: Habitat) {
   for relative in Relative.all {
     page.gap()
     page.add("", relative.title.upper_ascii())
+    page.add("  Now:    ", describe(call.standing_with(relative)))
     for (_, line) in heard {
       if is_complaint(line, relative) { page.add("  Said:   ", "\"{line.words}\"") }
     }
@@ -44,6 +46,15 @@ pub fn add(edit page: Page, call: Call, home: Habitat) {
     if spoken is some(words) and minute + delay > call.now() {
       page.add("On its way, to land at {on_clock(minute + delay)}: ", "\"{words.text()}\"")
     }
+  }
+}
+
+fn describe(where_you_stand: Standing) -> Text {
+  match where_you_stand {
+    :not_made_up => "Not made up yet."
+    :made_up(at) => "Made up at {on_clock(at)}."
+    :came_round(made_up_at, at) =>
+      "Made up at {on_clock(made_up_at)}, and came round at {on_clock(at)}."
   }
 }
 

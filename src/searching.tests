@@ -40,7 +40,7 @@ test "a search takes six minutes, and finds the promise only in the right room, 
   )
 
   expect game.enter("say").contains("say eyepiece {promise} (3 left)")
-  expect between(game.enter("notes"), "DAVY Said", "AUNT ROS").contains("SAY EYEPIECE: {promise}")
+  expect between(game.enter("notes"), "DAVY Now", "AUNT ROS").contains("SAY EYEPIECE: {promise}")
   expect game.enter("search").contains("{refused} [It's 19:28.")
   expect game.enter("go bunk; look at eyepiece").starts_with("A brass eyepiece")
 }

@@ -46,7 +46,10 @@ pub fn add_help(edit page: Page) {
     ("say keep", "Send one of them. It takes a minute, and can't be recalled."),
     ("say ANYTHING", "Send words of your own."),
     ("ask mum", "Ask Mum, Davy or Ros what would make it all right. It takes a minute."),
-    ("notes", "Go over what you know of each of them, and what's still on its way."),
+    (
+      "notes",
+      "See where you stand with each of them, what you know of them, and what's still on its way.",
+    ),
     ("listen", "Wait for the next thing from the kitchen."),
     ("wait", "Wait ten minutes. Or: WAIT 3, WAIT UNTIL 18:30."),
     ("sleep", "Let the rest of the evening go by, and see how it ends."),
