@@ -106,7 +106,7 @@ pub fn Call.wishes_heard(self) -> List<Wish> {
 
 // Where Kit stands with this relative, going only by what has reached Mars.
 pub fn Call.standing_with(self, relative: Relative) -> Standing {
-  standing.of(relative, @beats[..max(@now() - delay + 1, 0)])
+  standing.of(@kitchen.tonight, relative, @beats[..max(@now() - delay + 1, 0)])
 }
 
 // The whole evening, once there's nothing left to hide.

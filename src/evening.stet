@@ -110,6 +110,13 @@ pub fn Evening.grievance_of(self, relative: Relative) -> Grievance { @grievances
 // Only the kitchen may ask this, as package.stet says. Mars has to wait to be told.
 pub fn Evening.wish_of(self, relative: Relative) -> Wish { @wishes[Int(relative)] }
 
+// Whether this relative's last quiet moment is over by this minute.
+pub fn Evening.has_no_quiet_left(self, relative: Relative, minute: Int) -> Bool {
+  not @scenes.any(
+    scene => scene.subject is :quiet(who, _) and who == relative and minute < scene.end
+  )
+}
+
 // Whether this is one of the `length` minutes before a quiet moment of this relative's.
 fn Evening.is_just_before(self, relative: Relative, length: Int, minute: Size) -> Bool {
   @scenes.any(scene => {

@@ -11,11 +11,7 @@ import ./story/epilogue
 import ./story/telling
 import ./transcript
 import ./wishes { Wish }
-import ./words { Saying, Words, plain_words, question_for, wording }
-
-// One try for each quiet moment. With no limit, repeating a saying all evening would beat aiming
-// it.
-const tries_per_saying = 3
+import ./words { Saying, Words, plain_words, question_for, tries_per_saying, wording }
 
 const million_km_per_minute = 18
 

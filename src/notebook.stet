@@ -52,6 +52,7 @@ pub fn add(edit page: Page, call: Call, home: Habitat) {
 fn describe(where_you_stand: Standing) -> Text {
   match where_you_stand {
     :not_made_up => "Not made up yet."
+    :past_mending => "Past mending tonight."
     :made_up(at) => "Made up at {on_clock(at)}."
     :came_round(made_up_at, at) =>
       "Made up at {on_clock(made_up_at)}, and came round at {on_clock(at)}."

@@ -4,6 +4,7 @@ import ./game { Game }
 import ./playing { Session, between, davys_promise_found, the_apology }
 
 const not_yet = "Not made up yet."
+const too_late = "Past mending tonight."
 
 const stopwatch_found = "go store; unpack; unpack"
 
@@ -75,6 +76,52 @@ test "the line changes in the minute that the news reaches Mars, and no sooner" 
   expect lines_after("{promised}; wait until 20:30") == only_davy("Made up at 18:52.")
   expect lines_after("{promised}; wait until 20:31")
     == only_davy("Made up at 18:52, and came round at 20:11.")
+}
+
+test "a quarrel is past mending when the saying that answers it has been wasted three times" {
+  (said, line) = each(
+    ("say stopwatch; say stopwatch; say stopwatch", too_late),
+    ("say stopwatch; say stopwatch", not_yet),
+    ("say stubs; say stubs; say stubs", not_yet),
+    ("say stopwatch; say stubs; say stopwatch", not_yet),
+    ("ask davy; ask davy; ask davy", not_yet),
+  )
+
+  expect lines_after("{stopwatch_found}; {said}; wait until 18:30") == only_davy(line)
+}
+
+test "tries that the kettle drowns are wasted too" {
+  expect lines_after("tend; tend; tend; wait until 18:03; say label; say label; say label; wait 40")
+    == [not_yet, not_yet, too_late]
+}
+
+test "a last try that mends the quarrel is never called past mending, even on its way" {
+  sent = "{stopwatch_found}; say stopwatch; say stopwatch; wait until 18:32; say stopwatch"
+  expect lines_after("{sent}; wait {each(1..=38)}") == only_davy(not_yet)
+  expect lines_after(sent) == only_davy(not_yet)
+  expect lines_after("{sent}; wait until 19:30") == only_davy("Made up at 18:52.")
+}
+
+test "nor do the notes give away that a last try will miss, until it's heard to" {
+  sent = "{stopwatch_found}; say stopwatch; say stopwatch; wait until 18:31; say stopwatch"
+  expect lines_after(sent) == only_davy(not_yet)
+  expect lines_after("{sent}; wait until 19:10") == only_davy(not_yet)
+  expect lines_after("{sent}; wait until 19:11") == only_davy(too_late)
+}
+
+test "a quarrel is past mending when the last quiet moment is over" {
+  expect lines_after("wait until 21:28") == [too_late, not_yet, too_late]
+  expect lines_after("wait until 21:28; wait until 21:55") == [too_late, too_late, too_late]
+}
+
+// Davy's last quiet moment is from 21:20 until 21:30.
+test "it's over when you hear it end, and an apology in its last minute still counts" {
+  expect lines_after("wait until 21:49")[1] == not_yet
+  expect lines_after("wait until 21:50")[1] == too_late
+
+  sent = "{stopwatch_found}; wait until 21:09; say stopwatch"
+  expect lines_after("{sent}; wait until 21:48")[1] == not_yet
+  expect lines_after("{sent}; wait until {each("21:49", "21:59")}")[1] == "Made up at 21:29."
 }
 
 test "help says that the notes show where you stand" {

@@ -36,6 +36,10 @@ pub table question_for(relative: Relative) -> Saying {
   :ros  => :ask_ros
 }
 
+// One try for each quiet moment. With no limit, repeating a saying all evening would beat aiming
+// it.
+pub const tries_per_saying = 3
+
 // A saying has a limit if it has to be aimed at somebody.
 pub fn Saying.is_limited(self) -> Bool { @answers is not none or @gist is :question | :promise }
 
