@@ -2,11 +2,15 @@
 //
 // These tests read nothing but the pages, so they'd notice a page that shows too little, too much
 // or too soon, wherever it got its lines from.
+import random
 import ./command
-import ./evening
+import ./evening { Evening }
+import ./family { Relative }
 import ./game { Game }
 import ./minutes
 import ./page { Page, Paragraph }
+import ./story/peace
+import ./words { Saying, wording }
 
 // A page, and the time on Mars once it's printed.
 data Turn { paragraphs: List<Paragraph>, now: Int }
@@ -14,7 +18,7 @@ data Turn { paragraphs: List<Paragraph>, now: Int }
 // A line that has a time in its margin.
 data Timed { minute: Int, text: Text }
 
-data Playthrough { turns: List<Turn>, yours: List<Timed>, theirs: List<Timed> }
+data Playthrough { turns: List<Turn>, yours: List<Timed>, theirs: List<Timed>, afterwards: Text }
 
 const goodbye = "The line goes quiet. It has been quiet for twenty minutes."
 
@@ -55,6 +59,9 @@ fn play_through(number: evening.Number, typed: [Text]) -> Playthrough {
     turns,
     yours: page.paragraphs[first..second].filter_map(as_timed),
     theirs: page.paragraphs[second..].filter_map(as_timed),
+    afterwards: page.paragraphs[position(page, "AFTERWARDS")..]
+      .map(paragraph => paragraph.text)
+      .join(" "),
   }
 }
 
@@ -129,12 +136,76 @@ fn Playthrough.expect_remarks_to_land(self) {
   expect @theirs.filter(line => line.text.starts_with("Kit: ")) == landed
 }
 
+// How each relative's quiet moment is heard to end.
+table closing_words(relative: Relative) -> Str {
+  :mum  => "(The last pod is done."
+  :davy => "(Davy hangs up the dog's towel"
+  :ros  => "(Aunt Ros rinses her cup"
+}
+
+// How the epilogue begins on each relative whose quarrel wasn't mended.
+table regret(relative: Relative) -> Str {
+  :mum  => "Mum says that it was lovely"
+  :davy => "Davy drives home"
+  :ros  => "Aunt Ros sends a card"
+}
+
+fn answer_to(tonight: Evening, relative: Relative) -> Saying {
+  Saying.all.first_where(saying => saying.answers == tonight.grievance_of(relative))
+    else panic("no answer")
+}
+
+fn minutes_of(lines: [Timed], start: Str) -> List<Int> {
+  lines.filter(line => line.text.starts_with(start)).map(line => line.minute)
+}
+
+// Each page of notes, as the time on Mars and the line under this relative's name.
+fn Playthrough.now_lines(self, relative: Relative) -> List<Timed> {
+  name = relative.title.upper_ascii()
+  @turns.filter_map(turn => {
+    at = try turn.paragraphs.find_where(paragraph => paragraph.text == name)
+    expect turn.paragraphs[at + 1].margin == "  Now:    "
+    Timed { minute: turn.now, text: turn.paragraphs[at + 1].text }
+  })
+}
+
+// Rule 13: the notes say what the ending's lines say, twenty minutes on, and the epilogue agrees.
+fn Playthrough.expect_notes_borne_out(self, tonight: Evening, relative: Relative) {
+  last_reply = peace.mending(tonight.grievance_of(relative)).last() else panic("no reply")
+  made_up = minutes_of(@theirs, last_reply.text()).first()
+  came_round = minutes_of(@theirs, "({relative.title} has come round.").first()
+  last_chance = minutes_of(@theirs, closing_words(relative))[2]
+  last_try = minutes_of(@yours, "Kit: {wording(answer_to(tonight, relative))}").get(2)
+
+  for line in @now_lines(relative) {
+    hearing = line.minute - 20
+    expected: Text = if made_up is some(at) and at <= hearing {
+      and_round = if came_round is some(later) and later <= hearing {
+        ", and came round at {minutes.on_clock(later)}"
+      } else {
+        ""
+      }
+
+      "Made up at {minutes.on_clock(at)}{and_round}."
+    } else if last_chance <= hearing or (last_try is some(sent) and sent + 20 <= hearing) {
+      "Past mending tonight."
+    } else {
+      "Not made up yet."
+    }
+
+    expect line == Timed { minute: line.minute, text: expected }
+    if line.text.starts_with("Made up") { expect not @afterwards.contains(regret(relative)) }
+    if line.text.starts_with("Past mending") { expect @afterwards.contains(regret(relative)) }
+  }
+}
+
 fn check_pages(number: evening.Number, typed: [Text]) {
   played = play_through(number, typed)
   played.expect_news_on_time()
   played.expect_nothing_early()
   played.expect_ending_as_heard()
   played.expect_remarks_to_land()
+  for relative in Relative.all { played.expect_notes_borne_out(Evening(number), relative) }
 }
 
 table Move        | typed: Str {
@@ -174,4 +245,51 @@ test "so they do if you speak and give one other command, by turns, all evening"
   var typed: List<Text> = ["go bunk", "unpack"]
   for _ in 0..280 { typed.append(["say keep", other.typed]) }
   check_pages(3, typed)
+}
+
+// Generated plays seldom mend anything. This one finds every keepsake, and then aims roughly at
+// each quiet moment, from a little before it to a little after. It reads the notes at every turn.
+fn rough_play(tonight: Evening) -> List<Text> {
+  var rng = random.new(tonight.number), typed: List<Text> = ["tend", "tend", "tend"]
+  for room in ["bunk", "store", "cupola"] { typed.append(["go {room}", "unpack", "unpack"]) }
+  for minute in 80..300 {
+    typed.push("wait until {minutes.on_clock(minute)}")
+    for scene in tonight.scenes {
+      :quiet(who, _) = scene.subject else continue
+      if minute + 20 < scene.start - 4 or minute + 20 >= scene.end + 4 { continue }
+      wish = tonight.wish_of(who)
+      match rng.below(16) {
+        0 | 1 => typed.push("say {answer_to(tonight, who).name}")
+        2 | 3 => typed.push("ask {who.name}")
+        4 | 5 => typed.push("say {wish.promise.name}")
+        6 => typed.append(["go {wish.room.name}", "search"])
+        else => {}
+      }
+    }
+  }
+
+  typed.flat_map(line => [copy line, "notes"])
+}
+
+test "the ending bears out the notes, and is the same if they're never read" {
+  set_time_limit(120s)
+  var kinds = Set<(Relative, List<u8>)>()
+  for number in 1..=100 {
+    tonight = Evening(number)
+    typed = rough_play(tonight)
+    played = play_through(number, typed)
+    for relative in Relative.all {
+      played.expect_notes_borne_out(tonight, relative)
+      for line in played.now_lines(relative) {
+        kinds.add((relative, line.text.bytes.filter(byte => not byte.is_digit())))
+      }
+    }
+
+    unread = play_through(number, typed.filter(line => line != "notes"))
+    expect (unread.yours, unread.theirs, unread.afterwards)
+      == (played.yours, played.theirs, played.afterwards)
+  }
+
+  // Each of the three was seen with each of the four lines.
+  expect kinds.size == 12
 }
