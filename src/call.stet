@@ -30,6 +30,12 @@ pub unique type Call {
   // each promise that came at the right moment.
   claim remembers(@kitchen, @beats)
 
+  // The first answer to each quarrel is marked, and the first of each promise, and nothing else is.
+  claim is_marked_truly(@kitchen.tonight, @beats)
+
+  // It's the same evening throughout.
+  claim every method { @kitchen.tonight == (old @kitchen).tonight }
+
   // What's been said, on either planet, is never changed or taken back.
   claim every method {
     @said.size >= (old @said).size and @said[..(old @said).size] == old @said
@@ -57,16 +63,37 @@ spec fn last_vote(tonight: Evening, beats: [Beat]) -> Vote? {
   vote_cast(tonight, beats.size - 1, last.words()) else last_vote(tonight, beats[..beats.size - 1])
 }
 
-spec fn was_answered(tonight: Evening, relative: Relative, beats: [Beat]) -> Bool {
+pub spec fn was_answered(tonight: Evening, relative: Relative, beats: [Beat]) -> Bool {
+  claim result
+    == any minute, beat in beats { is_well_aimed(tonight, relative, minute, beat.words()) }
+
   last = beats.last() else return false
   is_well_aimed(tonight, relative, beats.size - 1, last.words())
     or was_answered(tonight, relative, beats[..beats.size - 1])
 }
 
-spec fn was_promised(tonight: Evening, wish: Wish, beats: [Beat]) -> Bool {
+pub spec fn was_promised(tonight: Evening, wish: Wish, beats: [Beat]) -> Bool {
+  claim result
+    == any minute, beat in beats { is_well_promised(tonight, wish, minute, beat.words()) }
+
   last = beats.last() else return false
   is_well_promised(tonight, wish, beats.size - 1, last.words())
     or was_promised(tonight, wish, beats[..beats.size - 1])
+}
+
+pub spec fn is_marked_truly(tonight: Evening, beats: [Beat]) -> Bool {
+  every minute, beat in beats {
+    every relative: Relative {
+      (beat.mends() == relative)
+        == (is_well_aimed(tonight, relative, minute, beat.words())
+          and not was_answered(tonight, relative, beats[..minute]))
+    }
+      and every wish: Wish {
+        (beat.grants() == wish)
+          == (is_well_promised(tonight, wish, minute, beat.words())
+            and not was_promised(tonight, wish, beats[..minute]))
+      }
+  }
 }
 
 // The call begins, on Mars, as the kitchen's first words arrive.
@@ -106,6 +133,8 @@ pub fn Call.wishes_heard(self) -> List<Wish> {
 
 // Where Kit stands with this relative, going only by what has reached Mars.
 pub fn Call.standing_with(self, relative: Relative) -> Standing {
+  claim result == standing.of(@kitchen.tonight, relative, @beats[..max(@said.size - 19, 0)])
+
   standing.of(@kitchen.tonight, relative, @beats[..max(@now() - delay + 1, 0)])
 }
 
@@ -122,6 +151,7 @@ pub fn Call.hang_up(self) -> Record {
   claim result.beats.size == result.said.size + 20
   claim every minute, spoken in result.said { result.beats[minute + 20].words() == spoken }
   claim remembers(result.kitchen, result.beats)
+  claim is_marked_truly(result.kitchen.tonight, result.beats)
 
   var rest = Call { said: @said, beats: @beats, kitchen: @kitchen }
   for waited in 0..delay {

@@ -84,6 +84,9 @@ pub fn Game.play(edit self, command: Command) -> Page {
   // Looking, notes and refused chores take no time.
   claim if is_free(command, old @home) { @call.said == old @call.said }
 
+  // Reading the notes changes nothing on either planet.
+  claim if command is :notes { identical(self, old self) }
+
   // What the player says is sent once, at once, and takes a minute, unless it's refused.
   claim if command is :say(typed) { sends_typed(typed, old @home, old @call.said, @call.said) }
   claim if command is :ask(relative) {

@@ -71,6 +71,15 @@ pub fn Kitchen.live(edit self, minute: Size, arriving: Words?) -> Beat {
       == ((old @granted).has(wish) or is_well_promised(@tonight, wish, minute, arriving))
   }
 
+  // The minute is marked if it's the one that mends a quarrel or grants a wish, and a repeat isn't.
+  claim every relative: Relative {
+    (result.mends() == relative) == (@mended.has(relative) and not (old @mended).has(relative))
+  }
+
+  claim every wish: Wish {
+    (result.grants() == wish) == (@granted.has(wish) and not (old @granted).has(wish))
+  }
+
   // The house is never kept or sold on the strength of a remark about something else, or of a guess
   // at Kit's own words.
   claim if @vote != old @vote {

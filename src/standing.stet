@@ -1,7 +1,9 @@
 // Where Kit stands with a relative, as far as Mars can tell.
+import ./call { is_marked_truly, was_answered, was_promised }
 import ./evening { Evening }
 import ./family { Relative }
-import ./kitchen { Beat }
+import ./kitchen { Beat, is_well_aimed, is_well_promised }
+import ./wishes { Wish }
 import ./words { Saying, tries_per_saying }
 
 // The times are minutes in the kitchen.
@@ -13,6 +15,25 @@ pub type Standing =
 
 // `heard` is the kitchen's minutes that have reached Mars, from five o'clock on.
 pub fn of(tonight: Evening, relative: Relative, heard: [Beat]) -> Standing {
+  proved require is_marked_truly(tonight, heard)
+
+  claim (result is :made_up(_) | :came_round(_, _)) == was_answered(tonight, relative, heard)
+  claim if result is :made_up(at) | :came_round(at, _) {
+    at < heard.size
+      and is_well_aimed(tonight, relative, at, heard[at].words())
+      and not was_answered(tonight, relative, heard[..at])
+  }
+
+  claim if result is :made_up(_) { not was_won_over(tonight, relative, heard) }
+  claim if result is :came_round(_, at) {
+    at < heard.size and not was_won_over(tonight, relative, heard[..at]) and any wish: Wish {
+      wish.holder == relative and is_well_promised(tonight, wish, at, heard[at].words())
+    }
+  }
+
+  claim (result is :past_mending)
+    == (not was_answered(tonight, relative, heard) and is_hopeless(tonight, relative, heard))
+
   made_up_at = heard.find_where(beat => beat.mends() == relative) else {
     return if has_no_chance_left(tonight, relative, heard) { :past_mending } else { :not_made_up }
   }
@@ -23,9 +44,28 @@ pub fn of(tonight: Evening, relative: Relative, heard: [Beat]) -> Standing {
   }
 }
 
+spec fn was_won_over(tonight: Evening, relative: Relative, beats: [Beat]) -> Bool {
+  any wish: Wish {
+    wish.holder == relative and was_promised(tonight, wish, beats)
+  }
+}
+
+spec fn is_hopeless(tonight: Evening, relative: Relative, heard: [Beat]) -> Bool {
+  is_out_of_tries = any saying: Saying {
+    saying.answers == tonight.grievances[Int(relative)]
+      and heard.count(beat => beat.words() == :saying(saying)) >= 3
+  }
+
+  is_out_of_tries or every scene in tonight.scenes {
+    if scene.subject is :quiet(who, _) and who == relative { scene.end < heard.size }
+  }
+}
+
 // A try is spent only once it's heard to land. Until then, it may be the one that mends the
 // quarrel.
 fn has_no_chance_left(tonight: Evening, relative: Relative, heard: [Beat]) -> Bool {
+  claim result == is_hopeless(tonight, relative, heard)
+
   tonight.has_no_quiet_left(relative, heard.size - 1) or Saying.all.any(saying => {
     saying.answers == tonight.grievance_of(relative)
       and times_landed(saying, heard) >= tries_per_saying
@@ -33,5 +73,7 @@ fn has_no_chance_left(tonight: Evening, relative: Relative, heard: [Beat]) -> Bo
 }
 
 fn times_landed(saying: Saying, heard: [Beat]) -> Size {
+  claim result == heard.count(beat => beat.words() == :saying(saying))
+
   heard.count(beat => beat.arrival is some(arrival) and arrival.words == :saying(saying))
 }

@@ -13,6 +13,16 @@ pub fn paragraphs(kitchen: Kitchen, tendings: Size) -> List<Text> {
   claim (result.last() == "You have made peace. THE END.")
     == every relative: Relative { kitchen.mended.has(relative) }
 
+  // It goes on to tell of each quarrel, as mended or not.
+  claim every relative: Relative {
+    result[1 + Int(relative)]
+      == if kitchen.mended.has(relative) {
+        mended(kitchen.tonight.grievance_of(relative))
+      } else {
+        unmended(relative)
+      }
+  }
+
   // It tells what came of each promise that brought somebody round.
   claim every wish in kitchen.granted { result.has(promise_kept(wish, kitchen.vote)) }
 
