@@ -149,6 +149,8 @@ pub fn Call.hang_up(self) -> Record {
 
   claim result.said == @said
   claim result.beats.size == result.said.size + 20
+  claim result.beats.starts_with(@beats) and result.kitchen.tonight == @kitchen.tonight
+  claim every minute in 0..20 { result.beats[minute].words() is none }
   claim every minute, spoken in result.said { result.beats[minute + 20].words() == spoken }
   claim remembers(result.kitchen, result.beats)
   claim is_marked_truly(result.kitchen.tonight, result.beats)
@@ -156,6 +158,7 @@ pub fn Call.hang_up(self) -> Record {
   var rest = Call { said: @said, beats: @beats, kitchen: @kitchen }
   for waited in 0..delay {
     invariant rest.said.size == @said.size + waited and rest.said[..@said.size] == @said
+    invariant rest.beats.starts_with(@beats) and rest.kitchen.tonight == @kitchen.tonight
 
     rest.pass_minute(none)
   }

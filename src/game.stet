@@ -7,6 +7,7 @@ import ./habitat { Chore, Habitat, Keepsake }
 import ./minutes { delay, on_clock }
 import ./notebook
 import ./page { Page, Paragraph }
+import ./standing { is_borne_out }
 import ./story/epilogue
 import ./story/telling
 import ./transcript
@@ -279,7 +280,27 @@ fn Game.add_ending(self, edit page: Page) {
   claim page.paragraphs.starts_with(old page.paragraphs)
   claim shows_ending(page.paragraphs, @call.hang_up(), @home.tendings)
 
+  // The ending bears out whatever the notes said, however much of the evening had been heard.
+  spec ending = @call.hang_up()
+  claim every heard in 0..=ending.beats.size {
+    every relative: Relative {
+      is_borne_out(
+        standing.of(ending.kitchen.tonight, relative, ending.beats[..heard]),
+        relative,
+        ending.kitchen,
+      )
+    }
+  }
+
   record = @call.hang_up()
+  prove every saying: Saying {
+    saying.answers is none or record.beats.count(beat => beat.words() == :saying(saying)) <= 3
+  } by {
+    standing.lands_as_often(saying, record.said, record.beats)
+  }
+
+  proof standing.past_mending_is_final(record.kitchen.tonight, record.beats)
+
   page.tell("The line goes quiet. It has been quiet for twenty minutes.")
   page.tell("THE EVENING AS YOU HEARD IT")
   transcript.add_as_you_heard(edit page, record)

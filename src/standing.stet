@@ -2,9 +2,9 @@
 import ./call { is_marked_truly, was_answered, was_promised }
 import ./evening { Evening }
 import ./family { Relative }
-import ./kitchen { Beat, is_well_aimed, is_well_promised }
+import ./kitchen { Beat, Kitchen, is_well_aimed, is_well_promised }
 import ./wishes { Wish }
-import ./words { Saying, tries_per_saying }
+import ./words { Saying, Words, tries_per_saying }
 
 // The times are minutes in the kitchen.
 pub type Standing =
@@ -76,4 +76,45 @@ fn times_landed(saying: Saying, heard: [Beat]) -> Size {
   claim result == heard.count(beat => beat.words() == :saying(saying))
 
   heard.count(beat => beat.arrival is some(arrival) and arrival.words == :saying(saying))
+}
+
+// Whether the kitchen, as it's left at the end, agrees with what the notes once said.
+pub spec fn is_borne_out(told: Standing, relative: Relative, ending: Kitchen) -> Bool {
+  match told {
+    :not_made_up => true
+    :past_mending => not ending.mended.has(relative)
+    :made_up(_) => ending.mended.has(relative)
+    :came_round(_, _) => {
+      ending.mended.has(relative)
+        and any wish: Wish { wish.holder == relative and ending.granted.has(wish) }
+    }
+  }
+}
+
+// If no answer lands more than three times, nothing mends a quarrel once it's past mending.
+pub proof fn past_mending_is_final(tonight: Evening, beats: [Beat]) {
+  require every saying: Saying {
+    saying.answers is none or beats.count(beat => beat.words() == :saying(saying)) <= 3
+  }
+
+  claim every heard in 0..=beats.size {
+    every relative: Relative {
+      if is_hopeless(tonight, relative, beats[..heard]) and was_answered(tonight, relative, beats) {
+        was_answered(tonight, relative, beats[..heard])
+      }
+    }
+  }
+}
+
+// A saying lands as often as it was sent.
+pub proof fn lands_as_often(saying: Saying, said: [Words?], beats: [Beat]) {
+  require beats.size == said.size + 20
+  require every minute in 0..20 { beats[minute].words() is none }
+  require every minute, spoken in said { beats[minute + 20].words() == spoken }
+  claim beats.count(beat => beat.words() == :saying(saying))
+    == said.count(spoken => spoken == :saying(saying))
+
+  if said.size > 0 {
+    lands_as_often(saying, said[..said.size - 1], beats[..beats.size - 1])
+  }
 }
