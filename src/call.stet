@@ -158,7 +158,6 @@ pub fn Call.hang_up(self) -> Record {
   var rest = Call { said: @said, beats: @beats, kitchen: @kitchen }
   for waited in 0..delay {
     invariant rest.said.size == @said.size + waited and rest.said[..@said.size] == @said
-    invariant rest.beats.starts_with(@beats) and rest.kitchen.tonight == @kitchen.tonight
 
     rest.pass_minute(none)
   }

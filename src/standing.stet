@@ -17,6 +17,7 @@ pub type Standing =
 pub fn of(tonight: Evening, relative: Relative, heard: [Beat]) -> Standing {
   proved require is_marked_truly(tonight, heard)
 
+  // You've made up once the answer has landed well, and the time is the first at which it did.
   claim (result is :made_up(_) | :came_round(_, _)) == was_answered(tonight, relative, heard)
   claim if result is :made_up(at) | :came_round(at, _) {
     at < heard.size
@@ -24,6 +25,7 @@ pub fn of(tonight: Evening, relative: Relative, heard: [Beat]) -> Standing {
       and not was_answered(tonight, relative, heard[..at])
   }
 
+  // The same goes for a promise, and coming round.
   claim if result is :made_up(_) { not was_won_over(tonight, relative, heard) }
   claim if result is :came_round(_, at) {
     at < heard.size and not was_won_over(tonight, relative, heard[..at]) and any wish: Wish {
@@ -31,6 +33,7 @@ pub fn of(tonight: Evening, relative: Relative, heard: [Beat]) -> Standing {
     }
   }
 
+  // An unmended quarrel is past mending once its tries or its quiet moments have run out.
   claim (result is :past_mending)
     == (not was_answered(tonight, relative, heard) and is_hopeless(tonight, relative, heard))
 

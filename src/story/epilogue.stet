@@ -14,14 +14,7 @@ pub fn paragraphs(kitchen: Kitchen, tendings: Size) -> List<Text> {
     == every relative: Relative { kitchen.mended.has(relative) }
 
   // It goes on to tell of each quarrel, as mended or not.
-  claim every relative: Relative {
-    result[1 + Int(relative)]
-      == if kitchen.mended.has(relative) {
-        mended(kitchen.tonight.grievance_of(relative))
-      } else {
-        unmended(relative)
-      }
-  }
+  claim every relative: Relative { tells_of_quarrel(result, kitchen, relative) }
 
   // It tells what came of each promise that brought somebody round.
   claim every wish in kitchen.granted { result.has(promise_kept(wish, kitchen.vote)) }
@@ -35,6 +28,9 @@ pub fn paragraphs(kitchen: Kitchen, tendings: Size) -> List<Text> {
     told.push(if kitchen.mended.has(relative) { mended(grievance) } else { unmended(relative) })
   }
 
+  // Nothing below disturbs these. Saying so here keeps the proof quick.
+  prove told.size == 4 and every relative: Relative { tells_of_quarrel(told, kitchen, relative) }
+
   told.append(kitchen.granted.map(wish => promise_kept(wish, kitchen.vote)))
   if not kitchen.happy_accidents.is_empty() {
     told.push("And by pure misunderstanding: {kitchen.happy_accidents.map(legacy).join(" ")}")
@@ -44,6 +40,15 @@ pub fn paragraphs(kitchen: Kitchen, tendings: Size) -> List<Text> {
   if reckoning(kitchen) is some(text) { told.push(text) }
   told.push(last_word(kitchen))
   told
+}
+
+spec fn tells_of_quarrel(told: [Text], kitchen: Kitchen, relative: Relative) -> Bool {
+  text = told.get(1 + Int(relative)) else return false
+  if kitchen.mended.has(relative) {
+    text == mended(kitchen.tonight.grievance_of(relative))
+  } else {
+    text == unmended(relative)
+  }
 }
 
 // The best ending, or how far a peace fell short of it.
