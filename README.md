@@ -24,8 +24,9 @@ Then `ask` each what would make it all right, in the same quiet moment. Their wi
 your rooms, where `search` gives you a promise. Land that well, and they come round about the house.
 All three earn the best ending.
 
-`notes` gathers your clues, `help` lists the commands, and `sleep` skips to the ending, which prints
-the evening as you heard it and as they did.
+`notes` gathers your clues, and says where you stand with each of them, as far as you've heard. `help`
+lists the commands, and `sleep` skips to the ending, which prints the evening as you heard it and as
+they did.
 
 ## Limits
 - **Only the sayings keep and sell can vote.** Words of your own never do, however plain they are, and
@@ -71,6 +72,13 @@ the evening as you heard it and as they did.
   round, and a promise never votes or mends a quarrel. The epilogue has an outcome for each promise
   that brought someone round, and has the best ending exactly when all three came round. That it has
   no other promise, and what's said and counted at the vote, are only tested.
+- **Where you stand.** It's worked out from the timetable and the kitchen's minutes that have reached
+  Mars, and no later ones. You've made up exactly when the answer has landed well in one of those, and
+  they've then come round exactly when a promise has. Each time is the first such minute. An unmended
+  quarrel is past mending exactly when its answer has been heard to land three times, or its last quiet
+  moment to end. The ending bears all of that out: its epilogue has a quarrel mended if it was ever
+  made up, unmended if it was ever past mending, and a promise kept for whoever had come round. Reading
+  the notes changes nothing. That the notes print this, in the right words and place, is only tested.
 - **The vote.** It's the last saying keep or sell that landed in any talk about the house, with the
   kettle silent, and words of your own never change it. A remark with a `?` is never one of those
   sayings. If your own words are recognised as speaking of keeping or selling, and are heard in that
@@ -87,9 +95,9 @@ the evening as you heard it and as they did.
   more often than an evening allows. It stops on purpose if the scenes overrun bedtime, no three
   wishes point to different rooms or an empty parcel is unpacked. That none of those happens is only tested.
 
-The proofs about replies, quarrels, wishes, promises and the vote go by the evening's timetable. That
-it agrees with what the family is heard to say and do is tested, in every minute of all 999 evenings.
-The proofs are about commands that finish, and don't cover running out of memory.
+The proofs about replies, quarrels, wishes, promises, where you stand and the vote go by the evening's
+timetable. That it agrees with what the family is heard to say and do is tested, in every minute of all
+999 evenings. The proofs are about commands that finish, and don't cover running out of memory.
 
 ## What's only tested
 - Every evening has a reachable peace. A test player, who reads only what's printed and says each
@@ -99,6 +107,8 @@ The proofs are about commands that finish, and don't cover running out of memory
   everything first, and searching a wrong room for each wish.
 - An evening's three wishes point to three different rooms, each by something that only that room
   shows. The first to arrive tells you to search, and the notes hold each wish and its promise.
+- The `Now:` lines in the notes agree with the ending's lines and its epilogue, at every turn of a
+  hundred roughly played evenings.
 - Whoever has come round says so at the vote, and every spoken count is true, for each set of them and
   each way of voting.
 - The prompt, the notes, `help` and Dad's cards give true times, habits keep their timings, and Davy
@@ -116,5 +126,5 @@ The proofs are about commands that finish, and don't cover running out of memory
 ## The code
 src/call.stet keeps the delay, between src/kitchen.stet on Earth and src/game.stet on Mars.
 src/evening.stet draws the timetable, src/wishes.stet ties each wish to its room and its promise,
-src/leanings.stet finds a keep or a sell in your own words, and src/story/ has the writing.
-NOTES.md has the finer rules.
+src/standing.stet works out where you stand, src/leanings.stet finds a keep or a sell in your own
+words, and src/story/ has the writing. NOTES.md has the finer rules.

@@ -76,6 +76,7 @@ wait until 20:37
 say latchkey
 sleep
 END
+expect_text '  Now:    Made up at 18:52.'
 expect_text 'The house is never quite decided.'
 expect_text 'All three came round.'
 expect_text 'You have made peace. THE END.'
