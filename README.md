@@ -38,66 +38,72 @@ they did.
   waste it, and the peace too.
 
 ## What's proved
-- **The delay.** In each minute, the kitchen receives exactly what you said twenty minutes before.
-  Words that are still on their way make no difference to what it does. Mars can hear a minute of
-  the kitchen's only once it's twenty minutes old, and can't open the whole record before 22:00.
-  The compiler also refuses code that copies the call or starts a second one during a command, and
-  code outside the call that runs the kitchen. That no page quotes a line early by some other
-  route, such as straight from the script, is only tested.
-- **What you send.** `say` sends your words once and takes a minute, unless there are none (a name
-  or a number alone counts as none), or it's a saying that you haven't found or have used up. `ask`
-  sends a question in the same way, and nothing else sends anything. A question, a promise or a saying
-  that can mend a quarrel goes at most three times, and each time the page says truly how many are left.
-  Nothing that's been said on either planet is changed or taken back, and what's on its way when the
-  call ends still lands. No command loses a keepsake. Reading what you type, which question is whose,
-  and finding the keepsakes are only tested.
-- **Time.** The two households have always lived the same number of minutes, and your clock stays
-  between 17:20 and 22:00. Waits and chores take their full time, and a search six minutes, or all
-  that's left of the call. Looking, notes and refused commands take none. No command but `quit` leaves
-  before 22:00. How long each chore is, and where `listen` stops, are only tested.
-- **Replies.** Words that land before bedtime, with the kettle silent, get the reply that was
-  written for the subject of that minute. Any others leave no trace in what the family remembers, and
-  a remark is taken for a repeat only if they've heard the like on that subject.
-- **Quarrels.** One is mended exactly when the words that answer it have landed in that relative's
-  quiet moment, with the kettle silent, and it stays mended. The epilogue ends with "You have made
-  peace" exactly when all three are.
-- **Wishes.** A relative answers with their wish when their question lands in their quiet moment, with
-  the kettle silent and their quarrel mended, and nothing else counts as naming one. You gain a promise
-  exactly when a search ends in its wish's room, after that wish has reached Mars, and can't send it
-  before. A search is refused exactly when you've heard no wish that's still to be searched for. The
-  compiler refuses code outside the kitchen that asks who holds which wish. That no page gives a wish
-  away early by some other route is only tested.
-- **Promises.** Somebody comes round exactly when their promise has landed, with the kettle silent, in
-  their quiet moment, or in talk about the house before 21:30 while they're in the kitchen. They stay
-  round, and a promise never votes or mends a quarrel. The epilogue has an outcome for each promise
-  that brought someone round, and has the best ending exactly when all three came round. That it has
-  no other promise, and what's said and counted at the vote, are only tested.
-- **Where you stand.** It's worked out from the timetable and the kitchen's minutes that have reached
-  Mars, and no later ones. You've made up exactly when the answer has landed well in one of those, and
-  they've then come round exactly when a promise has. Each time is the first such minute. An unmended
-  quarrel is past mending exactly when its answer has been heard to land three times, or its last quiet
-  moment to end. The ending bears all of that out: its epilogue has a quarrel mended if it was ever
-  made up, unmended if it was ever past mending, and a promise kept for whoever had come round. Reading
-  the notes changes nothing. That the notes print this, in the right words and place, is only tested.
-- **The vote.** It's the last saying keep or sell that landed in any talk about the house, with the
-  kettle silent, and words of your own never change it. A remark with a `?` is never one of those
-  sayings. If your own words are recognised as speaking of keeping or selling, and are heard in that
-  talk, the only reply is a request for a plain vote, and nothing later is taken for a repeat of them.
-  Mum announces the vote as it stands at bedtime. The epilogue opens with "The house is kept" exactly
-  when the vote is to keep it, and "The house is sold" exactly when it's to sell. Which remarks are
-  names of keep and sell, which end in "to" and a name, recognising those other words, and the notice
-  about them are only tested.
-- **The pages.** Each command's page, except that of `sleep`, has every line that reached Mars
-  while it ran. The page that reaches 22:00 has every line of both evenings, and the epilogue.
-  Their order, that each comes once and under the right heading, how a line and its time are
-  written, and the opening page are only tested.
-- **Crashes.** No index, sum or contract in the game's own code can fail, short of tending the beans
-  more often than an evening allows. It stops on purpose if the scenes overrun bedtime, no three
-  wishes point to different rooms or an empty parcel is unpacked. That none of those happens is only tested.
+Your words *land* when they reach the kitchen. The family *takes them in* if that's before bedtime,
+with the kettle silent.
 
-The proofs about replies, quarrels, wishes, promises, where you stand and the vote go by the evening's
-timetable. That it agrees with what the family is heard to say and do is tested, in every minute of all
-999 evenings. The proofs are about commands that finish, and don't cover running out of memory.
+- **The delay.** In each minute, the kitchen receives exactly what you said twenty minutes before. Words
+  that are still on their way make no difference to what it does. You can hear a minute in the kitchen
+  only once it's twenty minutes old, and can't see the whole evening before 22:00. The compiler refuses
+  code that would listen ahead by copying the call, starting a second one during a command, or running
+  the kitchen from outside the call.
+- **What you send.** `say` and `ask` send once, and take a minute. They send nothing if there are no
+  words, or if it's a saying that you haven't found or have used up. No other command sends anything.
+  Nothing that's been said on either planet is changed or taken back, and what's on its way when the
+  call ends still lands. A name or a number alone should count as no words, but that isn't proved.
+- **Tries and keepsakes.** A question, a promise or a saying that can mend a quarrel goes at most three
+  times, and each time you're told truly how many are left. No command loses a keepsake. Finding the
+  keepsakes is only tested.
+- **Time.** The two households have always lived the same number of minutes, and your clock stays
+  between 17:20 and 22:00. Waits, chores and the six-minute search take their full time, or all that's
+  left of the call. Looking, notes and refused commands take none. Only `quit` leaves before 22:00.
+  Which chores are allowed, how long each is, and where `listen` stops are only tested.
+- **Replies.** Words that are taken in get a reply that was written for the subject of that minute. The
+  family remembers nothing of any others. It takes a remark for a repeat only if it has already
+  understood one in the same way, on that subject.
+- **Quarrels.** One is mended exactly when the words that answer it have been taken in during that
+  relative's quiet moment, and it stays mended. The epilogue ends with "You have made peace" exactly
+  when all three are mended.
+- **Wishes.** A relative answers with their wish exactly when their question is taken in during their
+  quiet moment, with their quarrel mended. A plain `search` is refused exactly when no wish that has
+  reached you is still to be searched for. You gain a promise exactly when a search ends in its wish's
+  room, after that wish has reached you, and you can't send it before. Only the kitchen's code can look
+  up who holds which wish.
+- **Promises.** Somebody comes round exactly when their promise has been taken in during their quiet
+  moment, or in talk about the house before 21:30 while they're in the kitchen. They stay round, and a
+  promise never votes or mends a quarrel. The epilogue tells what came of each promise that brought
+  someone round, and has the best ending exactly when it counts all three as round. Making that count,
+  leaving out the other promises, and what's said and counted at the vote are only tested.
+- **Where you stand.** It goes only by what has reached Mars. It's "made up" exactly when you've heard
+  the quarrel mended, and "came round" exactly when you've also heard them come round. Each time is the
+  minute in the kitchen when it first happened. An unmended quarrel is "past mending" exactly when
+  you've heard its answer land three times, or heard that relative's last quiet moment end. The epilogue
+  bears out all three, whenever you looked. Reading the notes changes nothing. That the notes print
+  this, in the right words and place, is only tested.
+- **The vote.** Your vote is the last saying keep or sell that was taken in during any talk about the
+  house. Words of your own never change it. If the game sees that they speak of keeping or selling, and
+  they're taken in during that talk, the only reply is a request for a plain vote, and nothing later is
+  taken for a repeat of them. Mum announces the vote as it stands at bedtime. The epilogue opens with
+  "The house is kept" exactly when the vote is to keep it, and "The house is sold" exactly when it's to
+  sell. A remark with a question mark should never be a vote, but that's proved only of the plain `?`.
+  The notice that your own words won't count is only tested.
+- **The pages.** A page is what one command prints. Except for `sleep`, it has every line that reached
+  Mars while the command ran. The page that reaches 22:00 has every line of the evening, as you heard it
+  and as they did, and the epilogue. Their order, that each comes once and under the right heading, how
+  a line and its time are written, and the opening page are only tested.
+- **Crashes.** The game's own code can crash in only four ways: the talk runs past bedtime, no three
+  wishes point to different rooms, an empty parcel is unpacked, or the beans are tended far more often
+  than an evening allows. That none of those happens is only tested.
+
+Several of these rules share the same gaps:
+- **Reading what you type is only tested.** That includes which command a line is, whether a remark is a
+  saying or words of your own, and what your own words mean. REVIEWS.md has some misread lines.
+- **The proofs take the story as it's written,** such as which saying answers which quarrel, which
+  question is whose, and which room and promise go with each wish.
+- **They go by the evening's timetable** of subjects, quiet moments, walks and the kettle. That it
+  agrees with what the family is heard to say and do is tested, in every minute of all 999 evenings.
+- **That no page gives away a line or a wish early by some other route,** such as quoting the script, is
+  only tested.
+- **They're about commands that finish,** and don't cover running out of memory.
 
 ## What's only tested
 - Every evening has a reachable peace. A test player, who reads only what's printed and says each
