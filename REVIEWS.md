@@ -57,3 +57,76 @@ Each starts a new game with `--evening 1`.
   and counts no try, but nothing says that it wasn't the saying. Should it?
 - **`wait 1830` ends the evening.** It's read as 1,830 minutes, though `wait 18:30` is a time, and it
   can't be undone. Should a wait that's longer than the whole call be refused?
+
+## 2027-01-06, of 5522937
+A second look at the same code, where the review above didn't look. Its four bugs haven't been fixed.
+I found seven more. The first two can lose or reverse a vote, on rare wording, and the rest are small.
+
+### What I tried
+- A new player for the built program, which reads only what's printed, unpacks everything first and
+  searches a wrong room for each wish. It reached the peace and the best ending on all 999 evenings.
+- A game on each evening that speaks in nearly every minute, 229,000 landings in all. Each game reached
+  its end, Davy never spoke while he was out, and no row was too wide.
+- Reading all of the story against when each line can be said, and about 100 remarks in my own words.
+- `look`, `open`, `go`, `search`, `listen`, `tend` and `recall` with the game's own nouns, other ways to
+  write a time, and tending the beans all evening.
+- A closed input, a full disk, a last line with no newline, 20,000 readings of the notes, and remarks
+  of 100,000 clauses or of one huge word. None took a second.
+
+### Bugs
+Each starts a new game with `--evening 1`.
+
+1. **"Let it go, Aunt" sells the house.**
+   - Input: `wait until 21:12`, `say keep`, `say Let it go, Aunt`, `sleep`.
+   - Right answer: it goes as typed, with the notice, and the house is kept, as with `say Let it go, Davy`
+     or `say Let it go, Aunt Ros`. NOTES.md says that a saying's name "is matched as the whole remark",
+     and its rule 8 that your own words never decide the house.
+   - What it did: it sent "Let it go. It's done its job.", and the ending has "The house is sold."
+     `say 🚫 sell` does the same, and `say sell 👎` is sent as that saying too.
+2. **"Saved" and "saving" bring no notice, so a vote is lost with no warning.**
+   - Input: `wait until 21:12`, `say The house must be saved`, `sleep`. So too `It's worth saving` and
+     `Let the house... go`.
+   - Right answer: the notice that it won't count, and Mum's request for a plain vote, as for `Save the
+     house`, `The house must be kept` and `It's worth keeping`. NOTES.md names save and "let ... go".
+   - What it did: no notice, "I think that was about the house.", and the offer lapses.
+3. **Opening a parcel that's in another room spends six minutes on this room's.**
+   - Input: `go bunk`, `open Aunt Ros's hatbox`. So too `unpack the crate`.
+   - Right answer: it's refused and takes no time, since the hatbox is in the cupola.
+   - What it did: it unpacked Mum's sandwich tin, and the clock went from 17:23 to 17:29.
+4. **`go` takes the room that you're leaving for the one that you want.**
+   - Input: `go store`, `go to the bunk from the store`.
+   - Right answer: you go to the bunk, or it's refused as unclear.
+   - What it did: "You're in the store already." In the same place, `go to the bunk from the cupola`
+     spends three minutes going to the cupola.
+5. **`recall` says that the family has heard words that it never will.**
+   - Input: `wait until 21:25`, `say keep`, `wait until 21:50`, `recall`.
+   - Right answer: they can't be recalled, with no word of their being heard. They landed at 21:45, and
+     NOTES.md says that words after bedtime "reach only the dog".
+   - What it did: "They've heard it. It's part of the family now." It says so too of words that you've
+     just heard the kettle drown, after `wait until 18:04`, `say keep`, `wait 45`.
+6. **`look` denies things that the game has just said are there, one of them a clue.**
+   - Input: `go bunk`, `unpack`, `unpack`, `wait until 18:57`, `say tin`, `say letter`, `ask mum`,
+     `wait 40`, `look at the shelf`, `look in the book`.
+   - Right answer: anything but a denial. Mum has said that the rota is "in that book", the hint says
+     "LOOK for the place", and the shelf has "One book".
+   - What it did: "You see nothing of the kind in the bunk.", in the very room to search. The store
+     denies `look at the pockets`, which another wish names, and `look at the parcel`, which `open` opens.
+7. **Some of your own words on a trifle are read against NOTES.md.**
+   - Input: `wait until 19:35`, `say I can't thank you enough`, `sleep`.
+   - Right answer: the reply and the happy accident that `Thank you` gets, since "the family goes by the
+     first word of feeling".
+   - What it did: "I think that was about the marrow." At 17:20, `say I've never been so sorry` is lost
+     in the same way. And `say Sell-by dates mean nothing`, which defends the mustard and asks for no
+     sale, gets "There. The mustard has to go. Even Mars says so."
+
+### Gaps, for the owner to decide
+- **Mum seems to accept a vote or a promise that didn't count.** After `go bunk`, `unpack`,
+  `wait until 18:57`, `say tin`, `wait until 20:15`, `say keep`, she answers "You've said it, and I've got
+  it safe.", and the offer lapses. Davy's promise gets the same answer there. It's her reply to nearly
+  anything in a quiet moment, once you've made up. Should a keep, a sell or a stray promise get another?
+- **The count at the vote leaves out a vote that you've already cast.** After `wait until 18:45`,
+  `say keep`, Mum says "One each. This is your last chance, Kit." at 21:37, and "two to one" at 21:40.
+  NOTES.md says that a count "is of Davy, Ros and you". Should the first count include you?
+- **Nothing says when the vote closes until it's too late.** The opening gives "half past nine", but
+  neither it nor `help` gives 21:40. After `wait until 21:20`, `say keep` is told only "It will land at
+  21:40", and Mum says "no vote from Kit". Should `help` give bedtime, or a late sending bring a warning?
