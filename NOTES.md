@@ -1,10 +1,7 @@
 # Notes
 
 ## Open questions
-- Should the notes say "Past mending tonight." as soon as the last try is sent? The ticket says so of a
-  saying with no tries left, but that try may yet mend the quarrel (rule 13), and to say whether it will
-  would bring news early (rule 1). So for now they say "Not made up yet." until it's heard to land,
-  forty minutes after it's sent.
+None.
 
 ## Rules that must always hold
 1. Nobody reacts to words that haven't reached them. Mine take exactly twenty minutes to get home,
@@ -87,7 +84,8 @@ These give some of the puzzle away.
   mending tonight." or "Not made up yet." A time is the kitchen's minute, and a repeat doesn't move it.
 - That line goes only by what has reached Mars, even if the kitchen is further on. An unmended quarrel
   is past mending once you've heard all three tries of the saying that answers it land, drowned or not,
-  or heard that relative's third quiet moment end.
+  or heard that relative's third quiet moment end. So for the notes, a last try is spent only once
+  you've heard it land.
 - Reading, opening or looking at your notes does what `notes` does, in any room.
 - A chore that's begun in the call's last minutes is finished, but the call still ends at 22:00.
 - `sleep` and `quit` can't be undone, so they're refused if anything follows them on the line.
