@@ -512,6 +512,43 @@ test "a plain answer to Mum's question is the saying, and decides the house" {
   expect ending.contains("AFTERWARDS The house is {outcome}")
 }
 
+test "a sell with anything added goes as typed, and leaves the house kept" {
+  remark = each(
+    "Let it go, Aunt",
+    "🚫 sell",
+    "sell 👎",
+    "sell❔",
+    "sell :(",
+    "Aunt, sell",
+    "Let it go, Davy",
+    "Let. It. Go. 👎",
+  )
+
+  var game = first_evening()
+  sending = game.enter("wait until 21:12; say keep; say {remark}")
+  expect sending.starts_with("You say: \"{remark}\" (It will land at 21:33.) {no_vote_notice}")
+
+  ending = game.enter("sleep")
+  expect ending.contains("> 21:33 Kit: {remark} 21:33 Mum: I shan't guess at that, love.")
+  expect ending.contains("AFTERWARDS The house is kept")
+}
+
+test "a sell with only plain punctuation or an address overturns a keep" {
+  remark = each(
+    "SELL!",
+    "Sell the house.",
+    "“Let it go”",
+    "Let it go. It’s done its job.",
+    "to Aunt Ros: sell",
+  )
+
+  var game = first_evening()
+  sending = game.enter("wait until 21:12; say keep; say {remark}")
+  expect sending.starts_with("You say: \"Let it go. It's done its job.\"")
+  expect not sending.contains("won't count")
+  expect game.enter("sleep").contains("AFTERWARDS The house is sold")
+}
+
 fn each_name_of_a_vote() -> (Text, Saying) {
   if each(true, false) { return (each("keep", "keep it", "keep the house"), :keep) }
   (each("sell", "sell it", "sell the house", "let it go"), :sell)
