@@ -373,6 +373,9 @@ fn Game.tries_left(self, saying: Saying) -> Int? {
 
 // Anything that isn't a saying goes as it stands.
 fn understand(typed: Str) -> Words {
+  // A remark is a vote only if it says that and nothing else.
+  claim if result is :saying(vote) and vote is :keep | :sell { says_only(typed, vote) }
+
   // A question is never a vote.
   claim if typed.has('?') { result is not :saying(:keep | :sell) }
 
@@ -385,6 +388,27 @@ fn understand(typed: Str) -> Words {
     some(saying) => :saying(saying)
     none => :own(unquoted(typed))
   }
+}
+
+spec fn says_only(typed: Str, vote: Saying) -> Bool {
+  terms = words_but_the(typed)
+  every char in typed.chars {
+    char.is_space() or char is 'a'..='z' | 'A'..='Z' or `.,;:!-'"‘’“”`.chars.has(char)
+  }
+    and any at in 0..=terms.size {
+      (is_address(terms[..at]) and is_name_of(vote, terms[at..]))
+        or (vote is :keep and is_name_of(vote, terms[..at]) and is_address(terms[at..]))
+    }
+}
+
+spec fn is_address(terms: [Text]) -> Bool {
+  terms is [] | ["to", "aunt", "ros" | "rosalind"] or (terms is ["to", name] and is_listener(name))
+}
+
+spec fn is_name_of(vote: Saying, terms: [Text]) -> Bool {
+  terms == words_but_the(wording(vote))
+    or (vote is :keep and terms is ["keep"] | ["keep", "it" | "house"])
+    or (vote is :sell and terms is ["sell"] | ["sell", "it" | "house"] | ["let", "it", "go"])
 }
 
 // A saying can be named, or called by the thing that gave it, or typed out.
@@ -433,6 +457,8 @@ fn ends_in_a_listener(text: Str) -> Bool {
 fn telling_words(text: Str) -> List<Text> {
   plain_words(text).filter(word => word is not "the" | "aunt")
 }
+
+fn words_but_the(text: Str) -> List<Text> { plain_words(text).filter(word => word != "the") }
 
 fn is_listener(name: Str) -> Bool {
   relative_called(name) is not none or name is "pip" | "philippa"

@@ -576,6 +576,47 @@ test "a name of keep or sell with any more words is no vote" (number: u32) {
   expect understand(typed) == :own(typed)
 }
 
+fn each_way_to_vote() -> (Text, Saying) {
+  if each(true, false) { return each_name_of_a_vote() }
+  vote = each(Saying.keep, Saying.sell)
+  (wording(vote), vote)
+}
+
+// Puts the character before the vote, and after it.
+fn expect_vote_only_if_listed(char: Char, name: Str, vote: Saying) {
+  is_listed = char.is_space() or `.,;:!-'"‘’“”`.chars.has(char)
+  for typed in ["{char} {name} ", "{name} {char}"] {
+    expected: Words = if is_listed { :saying(vote) } else { :own(typed) }
+    expect understand(typed) == expected
+    expect (typed, understand(typed).sounds_like_a_vote()) == (typed, not is_listed)
+  }
+}
+
+test "any character that isn't listed makes a vote your own words, with the notice" (char: Char) {
+  (name, vote) = each_way_to_vote()
+  expect_vote_only_if_listed(char, name, vote)
+}
+
+test "so does each unlisted character of Latin-1, and of Unicode's general punctuation" {
+  (name, vote) = each_way_to_vote()
+  first = each(0, 0x2000)
+  for code in first..first + 256 {
+    expect_vote_only_if_listed(Char.of(u32(code)) else panic("not a character"), name, vote)
+  }
+}
+
+test "any word but 'the' makes a vote your own words, with the notice, however it's punctuated" {
+  (name, vote) = each_way_to_vote()
+  spelled = name.replace(" ", each(" ", "-", ". ", ", the "))
+  for word in ["the", "Aunt", "Aunt Ros", "Mum", "to", "to Aunt", "to Aunt Davy", "a", "not"] {
+    for typed in ["{word}, {spelled}", "{spelled} {word}", "to Ros: {word} {spelled}"] {
+      expected: Words = if word == "the" { :saying(vote) } else { :own(typed) }
+      expect understand(typed) == expected
+      expect (typed, understand(typed).sounds_like_a_vote()) == (typed, word != "the")
+    }
+  }
+}
+
 test "words of your own leave an earlier vote standing" {
   ending = first_evening()
     .enter("wait until 18:45; say sell; wait until 21:12; say Please don't sell; sleep")
