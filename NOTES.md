@@ -14,8 +14,8 @@ None.
    reach and time it. I may still waste it.
 7. The ending shows the whole evening twice: in the order that I heard it, and in the order that
    they did.
-8. The house is decided only by a keep or a sell that I sent as that saying, and never by a guess at
-   my own words.
+8. The house is decided only by a keep or a sell that I sent as that saying, by the closed rule in
+   README.md's limits, and never by a guess at my own words.
 9. Whenever I send a limited saying, I'm told truly how many tries are left.
 10. I can gain a promise only after its wish has reached Mars, and nothing that I'm shown gives a wish
     away sooner.
@@ -42,10 +42,9 @@ These give some of the puzzle away.
 - Your vote decides the house. It's the last saying keep or sell that landed while the house was the
   subject, at any time in the evening. With no vote, the house stays undecided. The list of sayings
   and `help` both say how to vote.
-- `keep it` and `keep the house` are other names for keep, and `sell it`, `sell the house` and
-  `let it go` for sell. Any saying's name is matched as the whole remark, whatever its case and
-  punctuation, and with or without "the". But a remark with a question mark is never keep or sell,
-  and one that ends in "to" and a name is never sell, since that may be a buyer. They're your own words.
+- Keep and sell are matched strictly (rule 8). Any other saying's name is matched as the whole remark,
+  whatever its case, punctuation and symbols, and with or without "the" or "Aunt". In a vote, "Aunt" is
+  allowed only in "to Aunt Ros" or "to Aunt Rosalind".
 - Only a keepsake's saying can mend a quarrel. Each of those six can be sent three times, so that
   repeating one can't stand in for aiming it. Wasting all three can put that evening's peace out of reach.
   You're told the limit when you find one, and by `help`. Sayings with no limit say nothing of one.
@@ -70,7 +69,8 @@ These give some of the puzzle away.
   All three earn the best ending, whatever becomes of the house. After a peace with fewer, the
   epilogue says how many came round, and that all could have.
 - Words of your own that speak of keeping or selling go as typed, and you're told at once that they
-  won't count as a vote. They're known by a word such as keep, kept, sell, sold, save or "let ... go".
+  won't count as a vote. They're known by a word such as keep, kept, sell, sold, save or "let ... go",
+  where "let it" and "go" needn't be in one clause.
   In talk about the house, Mum asks for a plain keep or sell, every time, unless the kettle drowns
   them. Any earlier vote stands, and nothing that follows is taken for a repeat of them.
 - On other subjects, words of your own mean keep or sell if they plainly ask for it, or plainly refuse

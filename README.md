@@ -31,8 +31,12 @@ they did.
 ## Limits
 - **Only the sayings keep and sell can vote.** Words of your own never do, however plain they are, and
   the game says so when they speak of keeping or selling. `keep it` and `keep the house` are other
-  names for keep, and `sell it`, `sell the house` and `let it go` for sell. With a question mark, any
-  of them is words of your own. So is a sell that ends in "to" and a name, as `say sell it to Davy` does.
+  names for keep, and `sell it`, `sell the house` and `let it go` for sell.
+- **A remark is keep or sell only if it's one of that saying's names, or its wording typed out,** in any
+  case, with nothing added but spaces, "the", curly quotation marks and `. , ; : ! - ' "`. Any other word
+  or character, even a question mark, makes it your own words, which go as typed, with the notice that
+  they won't count. You can still address it by "to" and a name, as in `say to Aunt Ros: sell` or
+  `say keep to Mum`. But a sell that ends that way, as `say sell it to Davy` does, is your own words.
 - **Each saying that can mend a quarrel, each question and each promise goes three times.** The game
   says so, and counts down as you send it. The best ending can be reached from the start, but you can
   waste it, and the peace too.
@@ -84,8 +88,9 @@ with the kettle silent.
   they're taken in during that talk, the only reply is a request for a plain vote, and nothing later is
   taken for a repeat of them. Mum announces the vote as it stands at bedtime. The epilogue opens with
   "The house is kept" exactly when the vote is to keep it, and "The house is sold" exactly when it's to
-  sell. A remark with a question mark should never be a vote, but that's proved only of the plain `?`.
-  The notice that your own words won't count is only tested.
+  sell. A remark is never keep or sell unless it meets the rule under Limits. Splitting it into words,
+  who counts as a name, that a remark which meets the rule does vote, and the notice that your own
+  words won't count are only tested.
 - **The pages.** A page is what one command prints. Except for `sleep`, it has every line that reached
   Mars while the command ran. The page that reaches 22:00 has every line of the evening, as you heard it
   and as they did, and the epilogue. Their order, that each comes once and under the right heading, how
@@ -95,8 +100,8 @@ with the kettle silent.
   than an evening allows. That none of those happens is only tested.
 
 Several of these rules share the same gaps:
-- **Reading what you type is only tested.** That includes which command a line is, whether a remark is a
-  saying or words of your own, and what your own words mean. REVIEWS.md has some misread lines.
+- **Reading what you type is otherwise only tested.** That includes which command a line is, which saying
+  a remark is, if any, and what your own words mean. REVIEWS.md has some misread lines.
 - **The proofs take the story as it's written,** such as which saying answers which quarrel, which
   question is whose, and which room and promise go with each wish.
 - **They go by the evening's timetable** of subjects, quiet moments, walks and the kettle. That it

@@ -12,7 +12,9 @@ import ./story/epilogue
 import ./story/telling
 import ./transcript
 import ./wishes { Wish }
-import ./words { Saying, Words, plain_words, question_for, tries_per_saying, wording }
+import ./words {
+  Saying, Words, plain_words, question_for, telling_words, tries_per_saying, wording,
+}
 
 const million_km_per_minute = 18
 
@@ -377,23 +379,23 @@ fn understand(typed: Str) -> Words {
   claim if result is :saying(vote) and vote is :keep | :sell { says_only(typed, vote) }
 
   // A question is never a vote.
-  claim if typed.has('?') { result is not :saying(:keep | :sell) }
+  claim if typed.chars.has('?') { result is not :saying(:keep | :sell) }
 
   // Nor does a remark sell the house if it may name a buyer.
   claim if ends_in_a_listener(typed) { result is not :saying(:sell) }
 
+  if vote_in(typed) is some(vote) { return :saying(vote) }
   match saying_called(key_words(typed)) {
-    some(:keep | :sell) if has_question_mark(typed) => :own(unquoted(typed))
-    some(:sell) if ends_in_a_listener(typed) => :own(unquoted(typed))
+    some(:keep | :sell) | none => :own(unquoted(typed))
     some(saying) => :saying(saying)
-    none => :own(unquoted(typed))
   }
 }
 
 spec fn says_only(typed: Str, vote: Saying) -> Bool {
   terms = words_but_the(typed)
+  marks = ['.', ',', ';', ':', '!', '-', '\'', '"', '‘', '’', '“', '”']
   every char in typed.chars {
-    char.is_space() or char is 'a'..='z' | 'A'..='Z' or `.,;:!-'"‘’“”`.chars.has(char)
+    char.is_space() or char is 'a'..='z' | 'A'..='Z' or marks.has(char)
   }
     and any at in 0..=terms.size {
       (is_address(terms[..at]) and is_name_of(vote, terms[at..]))
@@ -406,10 +408,52 @@ spec fn is_address(terms: [Text]) -> Bool {
 }
 
 spec fn is_name_of(vote: Saying, terms: [Text]) -> Bool {
-  terms == words_but_the(wording(vote))
-    or (vote is :keep and terms is ["keep"] | ["keep", "it" | "house"])
+  (vote is :keep and terms is ["keep"] | ["keep", "it" | "house"])
+    or (vote is :keep and terms is ["keep", "it", "it", "was", "dads"])
     or (vote is :sell and terms is ["sell"] | ["sell", "it" | "house"] | ["let", "it", "go"])
+    or (vote is :sell and terms is ["let", "it", "go", "its", "done", "its", "job"])
 }
+
+spec fn ends_in_a_listener(text: Str) -> Bool {
+  words_but_the(text) is [.., name] and (is_listener(name) or name == "aunt")
+}
+
+// A vote decides the house, so it's read more strictly than any other saying.
+fn vote_in(typed: Str) -> Saying? {
+  if not typed.chars.all(can_be_in_a_vote) { return none }
+  terms = words_but_the(typed)
+  at = terms.find_where(word => word == "to") else return vote_called(terms)
+  end = match terms[at..] {
+    [_, "aunt", name, ..] if relative_called(name) == :ros => at + 3
+    [_, name, ..] if is_listener(name) => at + 2
+    else => return none
+  }
+
+  if at == 0 { return vote_called(terms[end..]) }
+
+  // Only a keep can end in a name, since after a sell that may be a buyer.
+  if end == terms.size and vote_called(terms[..at]) == :keep { :keep } else { none }
+}
+
+fn can_be_in_a_vote(char: Char) -> Bool {
+  char is 'a'..='z' | 'A'..='Z' | '.' | ',' | ';' | ':' | '!' | '-' | '\'' | '"'
+    or char is '‘' | '’' | '“' | '”'
+    or char.is_space()
+}
+
+// Mum asks "keep it, or let it go?", so those answers are names too.
+fn vote_called(terms: [Text]) -> Saying? {
+  match terms {
+    ["keep"] | ["keep", "it" | "house"] => :keep
+    ["sell"] | ["sell", "it" | "house"] | ["let", "it", "go"] => :sell
+    _ if terms == keep_typed_out => :keep
+    _ if terms == sell_typed_out => :sell
+    else => none
+  }
+}
+
+const keep_typed_out = words_but_the(wording(:keep))
+const sell_typed_out = words_but_the(wording(:sell))
 
 // A saying can be named, or called by the thing that gave it, or typed out.
 fn saying_called(key: List<Text>) -> Saying? {
@@ -421,17 +465,7 @@ fn saying_called(key: List<Text>) -> Saying? {
     return wish.promise
   }
 
-  // Mum asks "keep it, or let it go?", so these answers are names too. A key has no "the".
-  match key {
-    ["keep", "it" | "house"] => :keep
-    ["sell", "it" | "house"] | ["let", "it", "go"] => :sell
-    else => Keepsake.all.first_where(keepsake => key == key_words(keepsake.title))?.gives
-  }
-}
-
-// Other keyboards have other question marks.
-fn has_question_mark(typed: Str) -> Bool {
-  typed.has('?') or typed.chars.any(char => char is '？' | '¿' | '؟' | '‽' | '⁇' | '⁈' | '⁉' | '❓')
+  Keepsake.all.first_where(keepsake => key == key_words(keepsake.title))?.gives
 }
 
 // Drops quotation marks that enclose the whole remark, where the closing one is optional.
@@ -448,14 +482,6 @@ fn key_words(text: Str) -> List<Text> {
     [.., "to", name] if is_listener(name) => key[..key.size - 2]
     else => key
   }
-}
-
-fn ends_in_a_listener(text: Str) -> Bool {
-  telling_words(text) is [.., "to", name] and is_listener(name)
-}
-
-fn telling_words(text: Str) -> List<Text> {
-  plain_words(text).filter(word => word is not "the" | "aunt")
 }
 
 fn words_but_the(text: Str) -> List<Text> { plain_words(text).filter(word => word != "the") }

@@ -651,6 +651,8 @@ test "you're told at once that words about keeping or selling won't count" {
     ("Why not sell it?", true),
     ("Sell it and split the money", true),
     ("Sell the old house", true),
+    ("Let it, please, go", true),
+    ("Let me think about it. I have to go", false),
     ("Sell the house", false),
     ("I love you all", false),
     ("Let's go and find the housekeeper", false),

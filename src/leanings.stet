@@ -4,7 +4,7 @@
 // English has endless ways to refuse something, so this doesn't look for them. It accepts a request
 // only if it knows all the words around it.
 import ./family { Vote }
-import ./words { clauses, is_negation }
+import ./words { clauses, is_negation, telling_words }
 
 // Words are unclear if they speak of keeping or selling, and don't plainly ask for one of them.
 pub type Leaning = plain(Vote) | unclear
@@ -25,9 +25,20 @@ pub fn leaning_in(text: Str) -> Leaning? {
 
 // "I want it sold" has no leaning that can be read, but the player may well mean it as a vote.
 pub fn speaks_of_keeping_or_selling(text: Str) -> Bool {
-  leaning_in(text) is not none or clauses(text).any(clause => {
+  leaning_in(text) is not none or has_let_it_go(text) or clauses(text).any(clause => {
     clause.any(word => other_forms.has(word)) or (clause.has("letting") and clause.has("go"))
   })
+}
+
+// That name of sell may be spread over several clauses, as in "Let it, please, go".
+fn has_let_it_go(text: Str) -> Bool {
+  words = telling_words(text)
+  last_go = words.find_last_where(word => word == "go") else return false
+  for at in 1..last_go {
+    if words[at - 1] == "let" and words[at] == "it" { return true }
+  }
+
+  false
 }
 
 fn mentions_a_vote(clause: [Text]) -> Bool {

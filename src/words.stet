@@ -108,6 +108,10 @@ pub fn plain_words(text: Str) -> List<Text> {
   plain.words().map(word => copy word)
 }
 
+pub fn telling_words(text: Str) -> List<Text> {
+  plain_words(text).filter(word => word is not "the" | "aunt")
+}
+
 // The plain words of each of the text's clauses.
 pub fn clauses(text: Str) -> List<List<Text>> {
   text.replace("—", "-").replace("–", "-").split_in(clause_ends).map(plain_words)
