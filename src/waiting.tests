@@ -1,4 +1,5 @@
 // How long a wait can be.
+import ./command
 import ./playing { Session }
 
 test "a wait of more than 300 minutes is refused, and shows how to write a time" {
@@ -9,4 +10,17 @@ test "a wait of more than 300 minutes is refused, and shows how to write a time"
 test "a wait until a time, or of 300 minutes, goes ahead" {
   expect Session(1).enter("wait 18:30").contains("[It's 18:30.")
   expect Session(1).enter("wait 300").contains("THE END")
+}
+
+// These numbers include each time of the evening with its colon left out, from 520 to 2200.
+test "however a number is put, it's a wait of that length up to 300, and is refused beyond" {
+  frame = each("wait @", "wait 0@", "z @", "wait for @", "wait @ min", "WAIT FOR @ MINUTES")
+  for number in 1..=2400 {
+    parsed = command.parse(frame.replace("@", "{number}"))
+    if number <= 300 {
+      expect parsed == :wait(number)
+    } else {
+      expect parsed is :unclear(advice) and advice.contains("WAIT UNTIL 18:30")
+    }
+  }
 }
