@@ -25,6 +25,7 @@ None.
     everything first and search one wrong room for each wish.
 13. Whatever the notes call made up, come round or past mending, the ending bears out.
 14. Reading the notes takes no time, and changes nothing.
+15. A refused command takes no time, sends nothing and uses no try.
 
 ## Other rules
 These give some of the puzzle away.
@@ -88,5 +89,7 @@ These give some of the puzzle away.
   you've heard it land.
 - Reading, opening or looking at your notes does what `notes` does, in any room.
 - A chore that's begun in the call's last minutes is finished, but the call still ends at 22:00.
+- A wait of more than 300 minutes is refused, and the refusal shows how to write a time. A shorter one
+  that outlasts the call stops at 22:00.
 - `sleep` and `quit` can't be undone, so they're refused if anything follows them on the line.
 - `quit`, or the end of input, leaves at once with no ending. Nothing is saved.

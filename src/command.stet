@@ -27,6 +27,9 @@ pub type Command =
 
 const default_wait = 10
 
+// A larger number is likely to be a time, such as 1830, and a wait can't be undone.
+const longest_wait = 300
+
 pub fn parse(line: Str) -> Command {
   typed = printf.replace_control_chars(line.replace("\t", " "))
   text = unicode.trim(typed)
@@ -94,7 +97,7 @@ fn parse_wait(terms: [Str]) -> Command {
 
 fn length(digits: Str) -> Size? {
   count = try digits.to_int()
-  if count > 0 { Size.of(count) } else { none }
+  if 0 < count <= longest_wait { count } else { none }
 }
 
 test parse {

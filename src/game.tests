@@ -33,7 +33,8 @@ test "each command takes its time" {
     ("wait", 10),
     ("wait 7", 7),
     ("wait until 18:00", 40),
-    ("wait 1000000", 280),
+    ("wait 300", 280),
+    ("wait 1000000", 0),
     ("sleep", 280),
     ("wait until 17:20", 0),
     ("say", 0),
