@@ -1,0 +1,38 @@
+// Naming somebody beside a saying, with no "to".
+import ./playing { Session }
+
+const stopwatch_found = "go store; unpack; unpack; wait until 18:32"
+
+test "an apology with a name is still the apology" {
+  remark = each("Davy, stopwatch", "stopwatch, Davy", "david the stopwatch", "Aunt Ros, stopwatch")
+  var game = Session(1)
+  page = game.enter("{stopwatch_found}; say {remark}")
+  expect page.starts_with("You say: \"It should have been yours. It's got your name inside.\"")
+  expect page.contains("(You have two tries left for that.)")
+  expect game.enter("wait until 19:30; notes").contains("DAVY Now: Made up at 18:52.")
+}
+
+test "a promise with a name is still the promise, and so is one that begins with Pip's" {
+  remark = each("eyepiece, Davy", "Pip shall have a good long look at it. I promise.")
+  notes = Session(1)
+    .enter("{playing.davys_promise_found}; wait until 19:51; say {remark}; wait until 20:40; notes")
+
+  expect notes.contains("DAVY Now: Made up at 18:52, and came round at 20:11.")
+}
+
+test "a name doesn't send a saying that you haven't found" {
+  expect Session(1)
+    .enter("say tin, Mum")
+    .starts_with("You haven't found the words for that yet. [It's 17:20.")
+}
+
+test "a name alone lists the sayings" {
+  page = Session(1).enter(each("say Mum", "say Aunt Ros"))
+  expect page.contains("on the tip of your tongue") and page.contains("[It's 17:20.")
+}
+
+test "a sorry with a name is your own words" {
+  expect Session(1)
+    .enter("say Sorry, Mum")
+    .starts_with("You say: \"Sorry, Mum\" (It will land at 17:40.)")
+}
