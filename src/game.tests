@@ -719,6 +719,40 @@ test "naming a listener makes no difference to which saying is meant, unless it 
   }
 }
 
+// The saying's name, its wording, and the title of the thing that gives it.
+fn ways_to_type(saying: Saying) -> List<Text> {
+  var ways: List<Text> = [saying.name, wording(saying)]
+  for keepsake in Keepsake.all {
+    if keepsake.gives == saying { ways.push(keepsake.title) }
+  }
+
+  for wish in Wish.all {
+    if wish.promise == saying { ways.push(wish.thing) }
+  }
+
+  ways
+}
+
+test "one name addresses any saying that has to be found, and makes any other your own words" {
+  (saying, listener) = (each(Saying.all), each_listener())
+  is_known_at_first = Habitat().sayings().has(saying)
+  for way in ways_to_type(saying) {
+    for frame in ["#, @", "# @", "@, #", "@ #", "#,the @!"] {
+      typed = frame.replace("@", way).replace("#", listener)
+      expected: Words = if is_known_at_first { :own(typed) } else { :saying(saying) }
+      expect (typed, understand(typed), is_wordless(typed)) == (typed, expected, false)
+    }
+  }
+}
+
+test "a second name or another word beside a saying makes it your own words" {
+  saying = each(Saying.all)
+  for frame in ["Davy, @, Mum", "Mum, Davy, @", "Davy, @ to Mum", "to Mum: @, Davy", "Bishop, @"] {
+    typed = frame.replace("@", saying.name)
+    expect understand(typed) == :own(typed)
+  }
+}
+
 test "selling to somebody is no vote" {
   expect_no_vote_from(each("sell it to Davy", "sell to Davy", "let it go to Pip"))
 }
@@ -738,10 +772,22 @@ test "a keep that's addressed to somebody still keeps the house" {
 test "a command that names a listener, and has no words for them, sends nothing" {
   listener = each_listener()
   var game = first_evening()
-  for typed in ["say to @", "talk to @", "talk with @", "talk to @ about the house"] {
+  for typed in [
+    "say @",
+    "say @!",
+    "\"@\"",
+    "say to @",
+    "talk to @",
+    "talk with @",
+    "talk to @ about the house",
+  ] {
     expect game.enter(typed.replace("@", listener)).contains("on the tip of your tongue")
     expect game.call.now() == 20
   }
+}
+
+test "a name with any other word is something to send" {
+  expect not is_wordless(each("Mum, Davy", "Mum to Davy", "to Mum: Davy", "Oh, Mum"))
 }
 
 test "'sleep until 19:00' doesn't throw the evening away, and the airlock isn't a parcel" {
