@@ -78,6 +78,8 @@ These give some of the puzzle away.
   the other, as in "Keep the mustard" or "I don't think we should let it go". Otherwise the family
   goes by the first word of feeling, such as sorry, thanks or love. Either can cause a happy accident.
 - A saying can be addressed, as in `say tin to Mum` or `say to Mum: sell`, but everybody hears it.
+  For a keepsake's saying or a promise, one name before or after it does the same, with or without a
+  comma. With any other saying, such a name makes it your own words, as in "Sorry, Mum".
   `talk`, and a `say` with only a name, a number or punctuation, send nothing and list your sayings.
 - You hear the kitchen, and can speak, from every room. Looking, notes and refused commands take no time.
 - From the start, with or without Dad's card, `notes` has a `Now:` line directly under each name, and

@@ -360,7 +360,13 @@ fn Game.send(edit self, spoken: Words, edit page: Page) {
 }
 
 // A number alone is taken for a try at picking from the list of sayings.
-fn is_wordless(typed: Str) -> Bool { key_words(typed).is_empty() or typed.to_int() is not none }
+fn is_wordless(typed: Str) -> Bool {
+  match telling_words(typed) {
+    [] => true
+    [name] | ["to", name] if is_listener(name) => true
+    else => typed.to_int() is not none
+  }
+}
 
 fn Game.refusal(self, saying: Saying) -> Text? {
   if not @home.sayings().has(saying) { return "You haven't found the words for that yet." }
@@ -385,7 +391,7 @@ fn understand(typed: Str) -> Words {
   claim if ends_in_a_listener(typed) { result is not :saying(:sell) }
 
   if vote_in(typed) is some(vote) { return :saying(vote) }
-  match saying_called(key_words(typed)) {
+  match saying_in(telling_words(typed)) {
     some(:keep | :sell) | none => :own(unquoted(typed))
     some(saying) => :saying(saying)
   }
@@ -455,17 +461,32 @@ fn vote_called(terms: [Text]) -> Saying? {
 const keep_typed_out = words_but_the(wording(:keep))
 const sell_typed_out = words_but_the(wording(:sell))
 
+// The whole remark is tried first, since a saying's own wording may begin with a name.
+fn saying_in(terms: [Text]) -> Saying? {
+  if saying_called(without_address(terms)) is some(saying) { return saying }
+  [first, .., last] = terms else return none
+  saying_beside(first, terms[1..]) else saying_beside(last, terms[..terms.size - 1])
+}
+
+// A name needs no "to" beside a keepsake's saying or a promise.
+fn saying_beside(name: Str, key: [Text]) -> Saying? {
+  if not is_listener(name) { return none }
+  saying = try saying_called(key)
+  is_from_a_keepsake = Keepsake.all.any(keepsake => keepsake.gives == saying)
+  if is_from_a_keepsake or saying.gist is :promise { saying } else { none }
+}
+
 // A saying can be named, or called by the thing that gave it, or typed out.
-fn saying_called(key: List<Text>) -> Saying? {
+fn saying_called(key: [Text]) -> Saying? {
   for saying in Saying.all {
-    if key == key_words(saying.name) or key == key_words(wording(saying)) { return saying }
+    if key == telling_words(saying.name) or key == telling_words(wording(saying)) { return saying }
   }
 
-  if Wish.all.first_where(wish => key == key_words(wish.thing)) is some(wish) {
+  if Wish.all.first_where(wish => key == telling_words(wish.thing)) is some(wish) {
     return wish.promise
   }
 
-  Keepsake.all.first_where(keepsake => key == key_words(keepsake.title))?.gives
+  Keepsake.all.first_where(keepsake => key == telling_words(keepsake.title))?.gives
 }
 
 // Drops quotation marks that enclose the whole remark, where the closing one is optional.
@@ -475,12 +496,11 @@ fn unquoted(typed: Str) -> Str {
 }
 
 // "The tin to Mum" is just the tin, since everybody hears everything.
-fn key_words(text: Str) -> List<Text> {
-  key = telling_words(text)
-  match key {
-    ["to", name, ..] if is_listener(name) => key[2..]
-    [.., "to", name] if is_listener(name) => key[..key.size - 2]
-    else => key
+fn without_address(terms: [Text]) -> [Text] {
+  match terms {
+    ["to", name, ..] if is_listener(name) => terms[2..]
+    [.., "to", name] if is_listener(name) => terms[..terms.size - 2]
+    else => terms
   }
 }
 
