@@ -74,6 +74,21 @@ test "naming a room doesn't spend six minutes on another" {
     )
 }
 
+test "nor does it with more words after the room" {
+  typed = each("search the cupola for the eyepiece", "search cupola ladder")
+  expect Session(1)
+    .enter("{the_apology}; wait until 19:13; {typed}")
+    .starts_with("SEARCH, by itself, searches the room that you're in. [It's 19:13.")
+}
+
+test "naming the room that you're in searches it" {
+  wished = "{the_apology}; wait until 19:13"
+  expect Session(1).enter("{wished}; search the store").contains("find nothing. [It's 19:19.")
+
+  page = Session(1).enter("{wished}; go cupola; search the cupola for the eyepiece")
+  expect page.contains("Now you can SAY EYEPIECE") and page.contains("[It's 19:22.")
+}
+
 test "a promise goes three times, and on a trifle it's about the trifle" {
   var game = Session(1)
   _ = game.enter("{davys_promise_found}; wait until 19:35")
