@@ -1,4 +1,5 @@
 // Searching for what has been wished for, and the promises that it gives.
+import ./habitat { Room }
 import ./playing { Session, between, davys_promise_found, the_apology }
 import ./wishes { Wish }
 import ./words { Saying, wording }
@@ -87,6 +88,27 @@ test "naming the room that you're in searches it" {
 
   page = Session(1).enter("{wished}; go cupola; search the cupola for the eyepiece")
   expect page.contains("Now you can SAY EYEPIECE") and page.contains("[It's 19:22.")
+}
+
+// In each frame, @ is the room that's named, and # is the one that you're in.
+test "wherever a search names a room, it's refused unless you're there, and then it's a plain one" {
+  (here, named) = (each(Room.all), each(Room.all))
+  before = "{each("look", "{the_apology}; wait until 19:13")}; go {here.name}"
+  var start = Session(1)
+  _ = start.enter(before)
+  for frame in ["@", "the @ for it", "in the @, please", "the @'s corners", "# and @", "@ from #"] {
+    typed = "search {frame.replace("@", named.name.upper_ascii()).replace("#", here.name)}"
+    var game = copy start, expected = copy start
+    page = game.enter(typed)
+    if named == here {
+      expect (typed, page) == (typed, expected.enter("search"))
+    } else {
+      expect (typed, page.starts_with("SEARCH, by itself,")) == (typed, true)
+    }
+
+    // The notes show the time, and what's been found and sent.
+    expect game.enter("notes") == expected.enter("notes")
+  }
 }
 
 test "a promise goes three times, and on a trifle it's about the trifle" {
