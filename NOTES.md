@@ -59,8 +59,9 @@ These give some of the puzzle away.
   point to different rooms. The first to reach you tells you to `search`, unless you sleep through it.
 - `search` takes six minutes, and is refused unless you've heard a wish that's still to be searched
   for. If one that has reached you by its end points to this room, you find the thing, once, and gain
-  its promise, a saying with three tries. `search` with a room's name is refused, since it can't take
-  you there. `notes` shows each wish that has reached you, and its promise once found.
+  its promise, a saying with three tries. A search that names another room anywhere in the line, even
+  as "the cupola's" or "the stores", is refused, since it can't take you there. Naming only the room that
+  you're in makes no difference. `notes` shows each wish that has reached you, and its promise once found.
 - A promise never votes or mends a quarrel. From 21:30 until bedtime, Mum says each time that it's too
   late. Where it would count, one that's made again gets a reassurance. Anywhere else it's a remark on
   the subject. `help` says where promises count.

@@ -68,10 +68,10 @@ with the kettle silent.
   relative's quiet moment, and it stays mended. The epilogue ends with "You have made peace" exactly
   when all three are mended.
 - **Wishes.** A relative answers with their wish exactly when their question is taken in during their
-  quiet moment, with their quarrel mended. A plain `search` is refused exactly when no wish that has
-  reached you is still to be searched for. You gain a promise exactly when a search ends in its wish's
-  room, after that wish has reached you, and you can't send it before. Only the kitchen's code can look
-  up who holds which wish.
+  quiet moment, with their quarrel mended. A search is refused exactly when it names another room, or no
+  wish that has reached you is still to be searched for. Finding the rooms' names in your line is only
+  tested. You gain a promise exactly when a search ends in its wish's room, after that wish has reached
+  you, and you can't send it before. Only the kitchen's code can look up who holds which wish.
 - **Promises.** Somebody comes round exactly when their promise has been taken in during their quiet
   moment, or in talk about the house before 21:30 while they're in the kitchen. They stay round, and a
   promise never votes or mends a quarrel. The epilogue tells what came of each promise that brought

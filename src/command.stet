@@ -10,7 +10,7 @@ pub type Command =
   | look
   | examine(name: Text)
   | chore(Chore)
-  | search
+  | search(named: List<Room>)
   | notes
   | list_sayings
   | say(Text)
@@ -36,19 +36,19 @@ pub fn parse(line: Str) -> Command {
   if text.starts_with("\"") { return :say(text) }
   (verb, after) = text.cut(' ')
   rest = unicode.trim(after else "")
-  noun = plain_words(rest).last() else ""
+  terms = plain_words(rest)
+  noun = terms.last() else ""
   match verb.lower_ascii()[..] {
     "look" | "l" | "examine" | "x" | "read" => parse_look(noun)
     "go" | "walk" | "enter" | "climb" => parse_go(noun)
     "unpack" => :chore(:unpack)
     "open" => if rest.is_empty() or is_parcel(noun) { :chore(:unpack) } else { look_at(noun) }
     "tend" | "water" => :chore(:tend)
-    "search" if Room.from_name(noun) is none => :search
-    "search" => :unclear("SEARCH, by itself, searches the room that you're in.")
+    "search" => :search(rooms_named_in(terms))
     "notes" | "clues" | "hint" => :notes
     "inventory" | "i" | "talk" => :list_sayings
     "say" | "send" => if rest.is_empty() { :list_sayings } else { :say(rest) }
-    "ask" => parse_ask(plain_words(rest))
+    "ask" => parse_ask(terms)
     "recall" | "unsay" | "unsend" | "undo" | "cancel" => :recall
     "listen" => :listen
     "wait" | "z" => parse_wait(rest.lower_ascii().trim_prefix("for ").words().list())
@@ -76,6 +76,11 @@ fn parse_go(name: Str) -> Command {
   room =
     Room.from_name(name) else return :unclear("Go where? The greenhouse, bunk, store or cupola?")
   :chore(:go(room))
+}
+
+// "The cupola's ladder" names a room too, and a plain word has no apostrophe.
+fn rooms_named_in(terms: [Text]) -> List<Room> {
+  Room.all.filter(room => terms.any(term => term.trim_suffix("s") == room.name))
 }
 
 fn parse_ask(terms: [Text]) -> Command {

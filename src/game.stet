@@ -3,7 +3,7 @@ import ./call { Call, Record, call_ends }
 import ./command { Command }
 import ./evening { Evening }
 import ./family { Relative, relative_called }
-import ./habitat { Chore, Habitat, Keepsake }
+import ./habitat { Chore, Habitat, Keepsake, Room }
 import ./minutes { delay, on_clock }
 import ./notebook
 import ./page { Page, Paragraph }
@@ -61,8 +61,8 @@ pub fn Game.play(edit self, command: Command) -> Page {
   claim @has_quit == (command is :quit)
 
   // A promise is gained exactly by searching the right room, once its wish has reached Mars.
-  claim if command is :search {
-    finds(old @call, @call, old @home, @home)
+  claim if command is :search(named) {
+    finds(named, old @call, @call, old @home, @home)
   } else {
     @home.provided_for == old @home.provided_for
   }
@@ -73,8 +73,8 @@ pub fn Game.play(edit self, command: Command) -> Page {
     has_run_for(old @call, @call, habitat.minutes_for(chore))
   }
 
-  claim if command is :search {
-    has_run_for(old @call, @call, if may_search(old @call, old @home) { 6 } else { 0 })
+  claim if command is :search(named) {
+    has_run_for(old @call, @call, if may_search(named, old @call, old @home) { 6 } else { 0 })
   }
 
   claim if command is :wait_until(minute) {
@@ -117,7 +117,7 @@ pub fn Game.play(edit self, command: Command) -> Page {
     :look => @home.look(edit page)
     :examine(name) => page.tell(@home.examine(name))
     :chore(chore) => @work(chore, edit page)
-    :search => @search(edit page)
+    :search(named) => @search(named, edit page)
     :notes => notebook.add(edit page, @call, @home)
     :list_sayings => @add_sayings(edit page)
     :say(typed) => @say(typed, edit page)
@@ -156,15 +156,16 @@ spec fn has_run_for(before: Call, after: Call, length: Int) -> Bool {
   after.said.size == min(before.said.size + length, call_ends)
 }
 
-spec fn may_search(call: Call, home: Habitat) -> Bool {
-  any wish in call.wishes_heard() { not home.provided_for.has(wish) }
+spec fn may_search(named: [Room], call: Call, home: Habitat) -> Bool {
+  every room in named { room == home.room }
+    and any wish in call.wishes_heard() { not home.provided_for.has(wish) }
 }
 
-spec fn finds(start: Call, end: Call, before: Habitat, after: Habitat) -> Bool {
+spec fn finds(named: [Room], start: Call, end: Call, before: Habitat, after: Habitat) -> Bool {
   every wish: Wish {
     after.provided_for.has(wish)
       == (before.provided_for.has(wish)
-        or (may_search(start, before)
+        or (may_search(named, start, before)
           and end.wishes_heard().has(wish)
           and wish.room == before.room))
   }
@@ -175,7 +176,7 @@ spec fn is_free(command: Command, home: Habitat) -> Bool {
     :look | :examine(_) | :notes | :list_sayings | :list_questions => true
     :recall | :help | :quit | :unclear(_) => true
     :chore(chore) => home.refusal(chore) is not none
-    :say(_) | :ask(_) | :search | :listen | :wait(_) | :wait_until(_) | :sleep => false
+    :say(_) | :ask(_) | :search(_) | :listen | :wait(_) | :wait_until(_) | :sleep => false
   }
 }
 
@@ -230,11 +231,15 @@ fn Game.work(edit self, chore: Chore, edit page: Page) {
   @home.work(chore, edit page)
 }
 
-fn Game.search(edit self, edit page: Page) {
-  claim finds(old @call, @call, old @home, @home)
-  claim has_run_for(old @call, @call, if may_search(old @call, old @home) { 6 } else { 0 })
+fn Game.search(edit self, named: [Room], edit page: Page) {
+  claim finds(named, old @call, @call, old @home, @home)
+  claim has_run_for(old @call, @call, if may_search(named, old @call, old @home) { 6 } else { 0 })
   claim is_silent_since(old @call, @call)
   claim shows_news(page.paragraphs, @call, old @call.now())
+
+  if named.any(room => room != @home.room) {
+    return page.tell("SEARCH, by itself, searches the room that you're in.")
+  }
 
   if not @home.has_reason_to_search(@call.wishes_heard()) {
     return page.tell("Search for what? You've heard no wish that's still to be searched for.")
