@@ -17,8 +17,8 @@ None.
 8. The house is decided only by a keep or a sell that I sent as that saying, by the closed rule in
    README.md's limits, and never by a guess at my own words.
 9. Whenever I send a limited saying, I'm told truly how many tries are left.
-10. I can gain a promise only after its wish has reached Mars, and nothing that I'm shown gives a wish
-    away sooner.
+10. I can gain a promise only after its wish has reached Mars, and nothing that I'm shown, or can
+    look at, gives a wish away sooner.
 11. Someone comes round exactly when their promise lands, with the kettle silent, in their quiet
     moment, or in talk about the house before 21:30 while they're in the kitchen. They stay round.
 12. On every evening I can bring all three round from what the game shows me, even if I unpack
@@ -57,6 +57,8 @@ These give some of the puzzle away.
   it's taken for a question about the subject. A second there, to anyone, is a repeat like any other.
 - A wish points to a room by something that `look` shows, never by its name, and an evening's three
   point to different rooms. The first to reach you tells you to `search`, unless you sleep through it.
+- Every place on Mars that a wish names has a description in its room, for `look at` and `look in`. It's
+  the same before and after the wish arrives, and looking finds nothing.
 - `search` takes six minutes, and is refused unless you've heard a wish that's still to be searched
   for. If one that has reached you by its end points to this room, you find the thing, once, and gain
   its promise, a saying with three tries. A search that names another room anywhere in the line, even

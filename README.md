@@ -53,7 +53,7 @@ with the kettle silent.
 - **What you send.** `say` and `ask` send once, and take a minute. They send nothing if there are no
   words, or if it's a saying that you haven't found or have used up. No other command sends anything.
   Nothing that's been said on either planet is changed or taken back, and what's on its way when the
-  call ends still lands. A name or a number alone should count as no words, but that isn't proved.
+  call ends still lands. That a name or a number alone counts as no words is only tested.
 - **Tries and keepsakes.** A question, a promise or a saying that can mend a quarrel goes at most three
   times, and each time you're told truly how many are left. No command loses a keepsake. Finding the
   keepsakes is only tested.
@@ -117,7 +117,10 @@ Several of these rules share the same gaps:
 - All three can be brought round on every evening. The same player does it on all 999, after unpacking
   everything first, and searching a wrong room for each wish.
 - An evening's three wishes point to three different rooms, each by something that only that room
-  shows. The first to arrive tells you to search, and the notes hold each wish and its promise.
+  shows. The first to arrive tells you to search, and the notes hold each wish and its promise. Every
+  place on Mars that a wish names can be looked at in its room, and gives no wish away.
+- A wait of more than 300 minutes is refused. One name beside a keepsake's saying or a promise, as in
+  `say Davy, stopwatch`, addresses it as "to" and that name does.
 - The `Now:` lines in the notes agree with the ending's lines and its epilogue, at every turn of a
   hundred roughly played evenings.
 - Whoever has come round says so at the vote, and every spoken count is true, for each set of them and

@@ -18,21 +18,24 @@ pub fn description(room: Room) -> Text {
 }
 
 pub table scenery(room: Room, name: Str) -> Str? {
-  :greenhouse | "beans" or "bean"   => "They turn anticlockwise round their poles, just as at home."
-  :greenhouse | "glass" or "dust"   => "Outside, a dust devil is crossing the plain with nothing to do."
-  :bunk       | "bed"               => "Made with hospital corners. She'd know, somehow."
-  :bunk       | "shelf"             => "One book: the county bus timetable, which Dad wrote."
-  :bunk       | "window"            => "A rock. You've named it, but you don't tell people."
-  :bunk       | "parcel"            => "It's addressed to KIT, MARS. She has added the postcode anyway."
-  :store      | "suit"              => "It has your stoop. You don't remember teaching it that."
-  :store      | "airlock"           => "The only door you've ever been careful not to slam."
-  :store      | "crate" or "tape"   => "On the side he's written THIS WAY UP, and then (WHATEVER THAT MEANS)."
-  :store      | "filters"           => "Enough for eleven years. You try not to find that comforting."
-  :cupola     | "earth" or "sky"    => "Lost in the glare by the sun. Even the glare is old news."
-  :cupola     | "dish"              => "It ticks as it turns. All of your family fits down one wire."
-  :cupola     | "ladder" or "stool" => "You come up here to be alone, which takes some doing on Mars."
-  :cupola     | "hatbox"            => "Striped, and tied with a knot that disapproves of you."
-  _           | _                   => none
+  :greenhouse | "beans" or "bean"     => "They turn anticlockwise round their poles, just as at home."
+  :greenhouse | "glass" or "dust"     => "Outside, a dust devil is crossing the plain with nothing to do."
+  :greenhouse | "things"              => "A trowel, some twine and a mug. Whatever you put down in here, the beans grow over."
+  :bunk       | "bed"                 => "Made with hospital corners. She'd know, somehow."
+  :bunk       | "shelf"               => "One book: the county bus timetable, which Dad wrote."
+  :bunk       | "book" or "timetable" => "Dad's book has gone soft at the corners. Every bus in it is on time."
+  :bunk       | "window"              => "A rock. You've named it, but you don't tell people."
+  :bunk       | "parcel"              => "It's addressed to KIT, MARS. She has added the postcode anyway."
+  :store      | "suit"                => "It has your stoop. You don't remember teaching it that."
+  :store      | "pockets" or "pocket" => "The suit has nine pockets, and not one that can be undone in gloves."
+  :store      | "airlock"             => "The only door you've ever been careful not to slam."
+  :store      | "crate" or "tape"     => "On the side he's written THIS WAY UP, and then (WHATEVER THAT MEANS)."
+  :store      | "filters"             => "Enough for eleven years. You try not to find that comforting."
+  :cupola     | "earth" or "sky"      => "Lost in the glare by the sun. Even the glare is old news."
+  :cupola     | "dish"                => "It ticks as it turns. All of your family fits down one wire."
+  :cupola     | "ladder" or "stool"   => "You come up here to be alone, which takes some doing on Mars."
+  :cupola     | "hatbox"              => "Striped, and tied with a knot that disapproves of you."
+  _           | _                     => none
 }
 
 // What Kit does for the beans, after this many earlier visits. The later jobs come round again.
