@@ -119,6 +119,19 @@ expect_text "There's one question, and three people"
 expect_text 'Search for what?'
 expect_text 'The offer lapses.'
 
+# As long again: a search that names its room first, an addressed keepsake, and a vote.
+{
+  for start in 'search cupola' 'say Davy, stopwatch' 'wait until 21:12\nsay to Aunt Ros: sell'; do
+    printf '%b ' "$start"
+    yes the | head -n 750000 | tr '\n' ' '
+    echo
+  done
+  echo sleep
+} | "$PROGRAM" --evening 1 > out
+expect_text 'SEARCH, by itself,'
+expect_text "You haven't found the words for that yet."
+expect_text 'The house is sold.'
+
 "$PROGRAM" --help > out
 expect_text usage
 
