@@ -74,9 +74,9 @@ These give some of the puzzle away.
   epilogue says how many came round, and that all could have.
 - Words of your own that speak of keeping or selling go as typed, and you're told at once that they
   won't count as a vote. They're known by a word such as keep, kept, sell, sold, save or "let ... go",
-  where "let it" and "go" needn't be in one clause.
-  In talk about the house, Mum asks for a plain keep or sell, every time, unless the kettle drowns
-  them. Any earlier vote stands, and nothing that follows is taken for a repeat of them.
+  even in "sell1" or "Let it, please, go", but not inside another word, such as "housekeeper". In talk
+  about the house, Mum asks for a plain keep or sell, every time, unless the kettle drowns them. Any
+  earlier vote stands, and nothing that follows is taken for a repeat of them.
 - On other subjects, words of your own mean keep or sell if they plainly ask for it, or plainly refuse
   the other, as in "Keep the mustard" or "I don't think we should let it go". Otherwise the family
   goes by the first word of feeling, such as sorry, thanks or love. Either can cause a happy accident.

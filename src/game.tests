@@ -583,10 +583,11 @@ fn each_way_to_vote() -> (Text, Saying) {
   (wording(vote), vote)
 }
 
-// Puts the character before the vote, and after it.
+// Puts the character before the vote, and after it. A letter that touched it would make a new word.
 fn expect_vote_only_if_listed(char: Char, name: Str, vote: Saying) {
   is_listed = char.is_space() or `.,;:!-'"‘’“”`.chars.has(char)
-  for typed in ["{char} {name} ", "{name} {char}"] {
+  gap = if char is 'a'..='z' | 'A'..='Z' { " " } else { "" }
+  for typed in ["{char} {name} ", "{name} {char}", "{char}{gap}{name}", "{name}{gap}{char}"] {
     expected: Words = if is_listed { :saying(vote) } else { :own(typed) }
     expect understand(typed) == expected
     expect (typed, understand(typed).sounds_like_a_vote()) == (typed, not is_listed)

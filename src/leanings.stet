@@ -25,14 +25,22 @@ pub fn leaning_in(text: Str) -> Leaning? {
 
 // "I want it sold" has no leaning that can be read, but the player may well mean it as a vote.
 pub fn speaks_of_keeping_or_selling(text: Str) -> Bool {
-  leaning_in(text) is not none or has_let_it_go(text) or clauses(text).any(clause => {
+  leaning_in(text) is not none or names_a_vote(text) or clauses(text).any(clause => {
     clause.any(word => other_forms.has(word)) or (clause.has("letting") and clause.has("go"))
   })
 }
 
-// That name of sell may be spread over several clauses, as in "Let it, please, go".
-fn has_let_it_go(text: Str) -> Bool {
-  words = telling_words(text)
+// A vote's name may touch another character, as in "sell1", or be spread over several clauses, as
+// in "Let it, please, go".
+fn names_a_vote(text: Str) -> Bool {
+  var letters = ""
+  for byte in text.bytes {
+    letters.push_char(if byte.is_letter() { Char(byte) } else { ' ' })
+  }
+
+  words = telling_words(letters)
+  if words.any(word => word is "keep" | "sell") { return true }
+
   last_go = words.find_last_where(word => word == "go") else return false
   for at in 1..last_go {
     if words[at - 1] == "let" and words[at] == "it" { return true }

@@ -108,6 +108,7 @@ pub fn plain_words(text: Str) -> List<Text> {
   plain.words().map(word => copy word)
 }
 
+// The plain words that tell one saying, or one name, from another.
 pub fn telling_words(text: Str) -> List<Text> {
   plain_words(text).filter(word => word is not "the" | "aunt")
 }
