@@ -29,17 +29,25 @@ lists the commands, and `sleep` skips to the ending, which prints the evening as
 they did.
 
 ## Limits
-- **Only the sayings keep and sell can vote.** Words of your own never do, however plain they are, and
-  the game says so when they speak of keeping or selling. `keep it` and `keep the house` are other
-  names for keep, and `sell it`, `sell the house` and `let it go` for sell.
-- **A remark is keep or sell only if it's one of that saying's names, or its wording typed out,** in any
-  case, with nothing added but spaces, "the", curly quotation marks and `. , ; : ! - ' "`. Any other word
-  or character, even a question mark, makes it your own words, which go as typed, with the notice that
-  they won't count. You can still address it by "to" and a name, as in `say to Aunt Ros: sell` or
-  `say keep to Mum`. But a sell that ends that way, as `say sell it to Davy` does, is your own words.
-- **Each saying that can mend a quarrel, each question and each promise goes three times.** The game
-  says so, and counts down as you send it. The best ending can be reached from the start, but you can
-  waste it, and the peace too.
+- **Only the sayings keep and sell can vote.** Words of your own never do, however plain they are.
+  `keep it` and `keep the house` are other names for keep, and `sell it`, `sell the house` and
+  `let it go` are other names for sell.
+- **A vote is read by a closed rule.** It has to be one of those names, or the saying's wording typed
+  out, in any case, with nothing added but spaces, "the", curly quotation marks and `. , ; : ! - ' "`.
+  Any other word or character, even a question mark, makes it your own words, with a notice that they
+  won't count. You can still address it by "to" and a name, as in `say to Aunt Ros: sell` or
+  `say keep to Mum`, and only Ros can be "Aunt" there. But a sell that ends in a name, as
+  `say sell it to Davy` does, is your own words.
+- **The vote closes at 21:40, so send yours by 21:19.** The game doesn't warn you of that.
+- **You can waste your chances.** The best ending can be reached from the start of every evening, but
+  running out of tries or of quiet moments can put it out of reach, and the peace too.
+- **What your own words mean is a guess, and so is whether they bring the notice.** "Throw away the
+  mustard" isn't understood, and "The house must be saved" brings no notice.
+- **`look` and `go` heed only a line's last word,** so `go to the bunk from the store` means the store.
+  Opening any parcel unpacks the one in the room that you're in.
+- **Only a bare whole number sends nothing.** `say 3` lists your sayings, but `say 3.` is sent.
+- **`recall` says "They've heard it" of anything that has landed,** even if the kettle drowned it or it
+  came after bedtime.
 
 ## What's proved
 Your words *land* when they reach the kitchen. The family *takes them in* if that's before bedtime,
@@ -101,7 +109,7 @@ with the kettle silent.
 
 Several of these rules share the same gaps:
 - **Reading what you type is otherwise only tested.** That includes which command a line is, which saying
-  a remark is, if any, and what your own words mean. REVIEWS.md has some misread lines.
+  a remark is, if any, and what your own words mean.
 - **The proofs take the story as it's written,** such as which saying answers which quarrel, which
   question is whose, and which room and promise go with each wish.
 - **They go by the evening's timetable** of subjects, quiet moments, walks and the kettle. That it
@@ -132,8 +140,8 @@ Several of these rules share the same gaps:
 - A page has exactly the kitchen's lines that became twenty minutes old during its command, and
   quotes no later one. Played without `sleep`, the pages add up to "the evening as you heard it",
   line for line. The ending's two evenings hold the same lines from the family, twenty minutes apart.
-- On subjects other than the house, a plain request to keep or sell in your own words, or a plain
-  refusal, is taken as it's meant. The roundabout ones that were tried never get the opposite reply.
+- On subjects other than the house, the plain requests and refusals to keep or sell that were tried
+  are taken as they're meant. The roundabout ones never get the opposite reply.
 - The program prints each page whole, and wrapping loses no word.
 - The writing fits its place: who answers in a quiet moment, each mending, and the rest of the epilogue.
 
