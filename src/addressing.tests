@@ -36,3 +36,19 @@ test "a sorry with a name is your own words" {
     .enter("say Sorry, Mum")
     .starts_with("You say: \"Sorry, Mum\" (It will land at 17:40.)")
 }
+
+test "say ignores 'Aunt' and symbols beside a saying, but ask is strict about 'Aunt' and 'the'" {
+  var game = Session(1)
+  for (typed, start, now) in [
+    ("say Sorry, Aunt", "You say: \"I'm sorry. That was my fault.\"", "17:21"),
+    ("say sorry 👎", "You say: \"I'm sorry. That was my fault.\"", "17:22"),
+    ("say Aunt", "You can say anything you like.", "17:22"),
+    ("say Aunt Davy", "You can say anything you like.", "17:22"),
+    ("say Aunt Davy, tin", "You haven't found the words for that yet.", "17:22"),
+    ("ask the mum", "There's one question, and three people", "17:22"),
+    ("ask aunt davy", "There's one question, and three people", "17:22"),
+  ] {
+    page = game.enter(typed)
+    expect page.starts_with(start) and page.contains("[It's {now}.")
+  }
+}

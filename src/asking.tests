@@ -111,3 +111,9 @@ test "each wish points to its room by something that only that room shows, and n
     expect not wish_line(wish).words.lower_ascii().contains(room.name)
   }
 }
+
+test "say sends a question by its name" {
+  page = Session(1).enter("say ask mum")
+  expect page.starts_with("You say: \"Mum, what would make it all right?\"")
+  expect page.contains("(You have two tries left for that.)")
+}

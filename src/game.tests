@@ -811,3 +811,22 @@ test "the opening, the list of sayings and help all say how to vote" {
     expect page.contains("SAY KEEP and SAY SELL are how you vote")
   }
 }
+
+test "a bare whole number lists the sayings, but one with a full stop is sent" {
+  var game = first_evening()
+  expect game.enter("say ask mum; say 3").contains("on the tip of your tongue")
+  expect game.enter("say 3.").starts_with("You say: \"3.\" (It will land at 17:41.)")
+}
+
+test "a vote that's sent at 21:19 counts" {
+  expect first_evening()
+    .enter("wait until 21:19; say keep; sleep")
+    .contains("AFTERWARDS The house is kept")
+}
+
+test "a vote that's sent at 21:20 is too late, though recall says that they've heard it" {
+  var game = first_evening()
+  expect game.enter("wait until 21:20; say keep; wait until 21:50; recall")
+    .starts_with("They've heard it. It's part of the family now.")
+  expect game.enter("sleep").contains("AFTERWARDS The offer lapses.")
+}

@@ -2,6 +2,7 @@
 // what it means, by putting a request in the place of the @ in a frame.
 import ./evening { Evening }
 import ./kitchen { Kitchen }
+import ./playing { Session }
 import ./words { Gist, Words }
 
 data Request { text: Text, asks: Gist, opposite: Gist }
@@ -115,4 +116,15 @@ test "however it's put, a wish in your own words casts no vote, and nobody says 
     expect arrival.reply is [line] and line.words.ends_with("a plain keep or sell?")
     expect kitchen.vote is none
   }
+}
+
+test "a request about the mustard is understood only in the forms that the game knows" {
+  (remark, reply) = each(
+    ("Keep the mustard Mum", "Keep the mustard? Well, if it means that much to you, love."),
+    ("Keep the mustard, Jean", "Keep the mustard? Well, if it means that much to you, love."),
+    ("Keep the mustard Jean", "I think that was about the mustard."),
+    ("Throw away the mustard", "I think that was about the mustard."),
+  )
+
+  expect Session(1).enter("say {remark}; wait 39").contains("17:40 Mum: {reply}")
 }
