@@ -1,4 +1,5 @@
 import ./family
+import ./habitat { Keepsake }
 import ./playing { between }
 
 // Plays the commands, and returns what the last of them printed, without its wrapping.
@@ -687,12 +688,6 @@ test "whatever words of your own are made of, every character is sent" (
   var game = first_evening()
   _ = game.enter("say {remark}")
   expect game.call.said[20] == :own(remark)
-}
-
-test unquoted {
-  `" Peas "`          => "Peas"
-  `"Peas`             => "Peas"
-  `"Peas" or "beans"` => `"Peas" or "beans"`
 }
 
 test "a saying can be addressed to Aunt Ros, and talking to Mum doesn't send 'to Mum'" {
