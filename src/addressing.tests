@@ -1,5 +1,7 @@
-// Naming somebody beside a saying, with no "to".
+// Naming somebody in a line: beside a saying, after "to", or alone.
+import ./command
 import ./playing { Session }
+import ./remarks { understand }
 
 const stopwatch_found = "go store; unpack; unpack; wait until 18:32"
 
@@ -50,5 +52,24 @@ test "say ignores 'Aunt' and symbols beside a saying, but ask is strict about 'A
   ] {
     page = game.enter(typed)
     expect page.starts_with(start) and page.contains("[It's {now}.")
+  }
+}
+
+test "ask, a vote and any other saying each have their own rule for 'the', 'Aunt' and Pip" {
+  (name, can_ask, can_vote, can_say) = each(
+    ("Mum", true, true, true),
+    ("Aunt Ros", true, true, true),
+    ("the Mum", false, true, true),
+    ("Aunt the Ros", false, true, true),
+    ("Pip", false, true, true),
+    ("Aunt Davy", false, false, true),
+    ("Ros, Aunt", false, false, true),
+    ("Aunt", false, false, false),
+  )
+
+  expect (command.parse("ask {name}") is :ask(_)) == can_ask
+  for frame in ["to {name}: @", "@ to {name}"] {
+    expect (understand(frame.replace("@", "keep")) == :saying(:keep)) == can_vote
+    expect (understand(frame.replace("@", "sorry")) == :saying(:sorry)) == can_say
   }
 }

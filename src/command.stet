@@ -1,7 +1,8 @@
 // Reads what the player types.
 import printf
 import unicode
-import ./family { Relative, relative_called }
+import ./addressing
+import ./family { Relative }
 import ./habitat { Chore, Room }
 import ./minutes
 import ./words { plain_words }
@@ -84,11 +85,7 @@ fn rooms_named_in(terms: [Text]) -> List<Room> {
 }
 
 fn parse_ask(terms: [Text]) -> Command {
-  match terms {
-    [name] if relative_called(name) is some(relative) => :ask(relative)
-    ["aunt", name] if relative_called(name) == :ros => :ask(:ros)
-    else => :list_questions
-  }
+  if addressing.relative_named(terms) is some(relative) { :ask(relative) } else { :list_questions }
 }
 
 fn parse_wait(terms: [Str]) -> Command {

@@ -4,7 +4,7 @@
 // English has endless ways to refuse something, so this doesn't look for them. It accepts a request
 // only if it knows all the words around it.
 import ./family { Vote }
-import ./words { clauses, is_negation, telling_words }
+import ./words { clauses, is_negation, words_but_the_or_aunt }
 
 // Words are unclear if they speak of keeping or selling, and don't plainly ask for one of them.
 pub type Leaning = plain(Vote) | unclear
@@ -38,7 +38,7 @@ fn names_a_vote(text: Str) -> Bool {
     letters.push_char(if byte.is_letter() { Char(byte) } else { ' ' })
   }
 
-  words = telling_words(letters)
+  words = words_but_the_or_aunt(letters)
   if words.any(word => word is "keep" | "sell") { return true }
 
   last_go = words.find_last_where(word => word == "go") else return false

@@ -1,16 +1,18 @@
 // Reads a remark, which is what follows `say`, as a vote, another saying or words of Kit's own.
-import ./family { relative_called }
+// addressing.stet sets out how the first two differ over names, "the" and "Aunt".
+import ./addressing {
+  after_address, after_bare_name, before_address, before_bare_name, is_listener,
+}
 import ./habitat { Keepsake }
 import ./wishes { Wish }
-import ./words { Saying, Words, plain_words, telling_words, wording }
+import ./words { Saying, Words, wording, words_but_the, words_but_the_or_aunt }
 
-// A number alone is taken for a try at picking from the list of sayings.
+// A name alone is nothing to send. Nor is a bare whole number, which is taken for a try at picking
+// from the list of sayings.
 pub fn is_wordless(typed: Str) -> Bool {
-  match telling_words(typed) {
-    [] => true
-    [name] | ["to", name] if is_listener(name) => true
-    else => typed.to_int() is not none
-  }
+  terms = words_but_the_or_aunt(typed)
+  message = after_address(terms) else after_bare_name(terms) else terms[..]
+  message.is_empty() or typed.to_int() is not none
 }
 
 // Anything that isn't a saying goes as it stands.
@@ -25,7 +27,8 @@ pub fn understand(typed: Str) -> Words {
   claim if ends_in_a_listener(typed) { result is not :saying(:sell) }
 
   if vote_in(typed) is some(vote) { return :saying(vote) }
-  match saying_in(telling_words(typed)) {
+  match saying_in(typed) {
+    // The looser reading finds a sell in "sell?" too, and that mustn't vote.
     some(:keep | :sell) | none => :own(unquoted(typed))
     some(saying) => :saying(saying)
   }
@@ -62,17 +65,10 @@ spec fn ends_in_a_listener(text: Str) -> Bool {
 fn vote_in(typed: Str) -> Saying? {
   if not typed.chars.all(can_be_in_a_vote) { return none }
   terms = words_but_the(typed)
-  at = terms.find_where(word => word == "to") else return vote_called(terms)
-  end = match terms[at..] {
-    [_, "aunt", name, ..] if relative_called(name) == :ros => at + 3
-    [_, name, ..] if is_listener(name) => at + 2
-    else => return none
-  }
-
-  if at == 0 { return vote_called(terms[end..]) }
 
   // Only a keep can end in a name, since after a sell that may be a buyer.
-  if end == terms.size and vote_called(terms[..at]) == :keep { :keep } else { none }
+  if before_address(terms) is some(message) and vote_called(message) == :keep { return :keep }
+  vote_called(after_address(terms) else terms[..])
 }
 
 fn can_be_in_a_vote(char: Char) -> Bool {
@@ -95,17 +91,17 @@ fn vote_called(terms: [Text]) -> Saying? {
 const keep_typed_out = words_but_the(wording(:keep))
 const sell_typed_out = words_but_the(wording(:sell))
 
-// The whole remark is tried first, since a saying's own wording may begin with a name.
-fn saying_in(terms: [Text]) -> Saying? {
-  if saying_called(without_address(terms)) is some(saying) { return saying }
-  [first, .., last] = terms else return none
-  saying_beside(first, terms[1..]) else saying_beside(last, terms[..terms.size - 1])
+// A bare name is dropped only as a last resort, since a saying's own wording may begin with one.
+fn saying_in(typed: Str) -> Saying? {
+  terms = words_but_the_or_aunt(typed)
+  saying_called(after_address(terms) else before_address(terms) else terms[..])
+    else saying_beside_name(after_bare_name(terms))
+    else saying_beside_name(before_bare_name(terms))
 }
 
 // A name needs no "to" beside a keepsake's saying or a promise.
-fn saying_beside(name: Str, key: [Text]) -> Saying? {
-  if not is_listener(name) { return none }
-  saying = try saying_called(key)
+fn saying_beside_name(message: [Text]?) -> Saying? {
+  saying = try saying_called(try message)
   is_from_a_keepsake = Keepsake.all.any(keepsake => keepsake.gives == saying)
   if is_from_a_keepsake or saying.gist is :promise { saying } else { none }
 }
@@ -113,29 +109,16 @@ fn saying_beside(name: Str, key: [Text]) -> Saying? {
 // A saying can be named, or called by the thing that gave it, or typed out.
 fn saying_called(key: [Text]) -> Saying? {
   for saying in Saying.all {
-    if key == telling_words(saying.name) or key == telling_words(wording(saying)) { return saying }
+    if key == words_but_the_or_aunt(saying.name) or key == words_but_the_or_aunt(wording(saying)) {
+      return saying
+    }
   }
 
-  if Wish.all.first_where(wish => key == telling_words(wish.thing)) is some(wish) {
+  if Wish.all.first_where(wish => key == words_but_the_or_aunt(wish.thing)) is some(wish) {
     return wish.promise
   }
 
-  Keepsake.all.first_where(keepsake => key == telling_words(keepsake.title))?.gives
-}
-
-// "The tin to Mum" is just the tin, since everybody hears everything.
-fn without_address(terms: [Text]) -> [Text] {
-  match terms {
-    ["to", name, ..] if is_listener(name) => terms[2..]
-    [.., "to", name] if is_listener(name) => terms[..terms.size - 2]
-    else => terms
-  }
-}
-
-fn words_but_the(text: Str) -> List<Text> { plain_words(text).filter(word => word != "the") }
-
-fn is_listener(name: Str) -> Bool {
-  relative_called(name) is not none or name is "pip" | "philippa"
+  Keepsake.all.first_where(keepsake => key == words_but_the_or_aunt(keepsake.title))?.gives
 }
 
 // Drops quotation marks that enclose the whole remark, where the closing one is optional.

@@ -108,8 +108,11 @@ pub fn plain_words(text: Str) -> List<Text> {
   plain.words().map(word => copy word)
 }
 
-// The plain words that tell one saying, or one name, from another.
-pub fn telling_words(text: Str) -> List<Text> {
+// A vote is matched on these words.
+pub fn words_but_the(text: Str) -> List<Text> { plain_words(text).filter(word => word != "the") }
+
+// Any other saying is matched on these.
+pub fn words_but_the_or_aunt(text: Str) -> List<Text> {
   plain_words(text).filter(word => word is not "the" | "aunt")
 }
 
@@ -135,7 +138,7 @@ fn guess_gist(text: Str) -> Gist? {
   }
 }
 
-// The family goes by the first telling word, and notices a "don't" earlier in the same clause.
+// The family goes by the first word of feeling, and notices a "don't" earlier in the same clause.
 fn first_feeling(text: Str) -> Gist? {
   for clause in clauses(text) {
     at = clause.find_where(word => feeling(word) is not none) else continue
