@@ -1,14 +1,12 @@
 // Naming somebody in a line: beside a saying, after "to", or alone.
 import ./command
-import ./playing { Session }
+import ./playing { Session, stopwatch_found }
 import ./remarks { understand }
-
-const stopwatch_found = "go store; unpack; unpack; wait until 18:32"
 
 test "an apology with a name is still the apology" {
   remark = each("Davy, stopwatch", "stopwatch, Davy", "david the stopwatch", "Aunt Ros, stopwatch")
   var game = Session(1)
-  page = game.enter("{stopwatch_found}; say {remark}")
+  page = game.enter("{stopwatch_found}; wait until 18:32; say {remark}")
   expect page.starts_with("You say: \"It should have been yours. It's got your name inside.\"")
   expect page.contains("(You have two tries left for that.)")
   expect game.enter("wait until 19:30; notes").contains("DAVY Now: Made up at 18:52.")

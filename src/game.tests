@@ -1,18 +1,14 @@
 import ./family
 import ./habitat { Keepsake }
-import ./playing { between }
+import ./playing { Session, Timed, between, two_evenings }
 
-// Plays the commands, and returns what the last of them printed, without its wrapping.
-fn Game.enter(edit self, commands: Str) -> Text {
-  var page = Page {}
-  for line in commands.split(';') { page = @play(command.parse(line)) }
-  page.text().words().list().join(" ")
-}
-
-fn first_evening() -> Game { Game.start(1).0 }
+// Only this file can see inside a Game, so the other tests look through these.
+pub fn said_in(game: Game) -> List<Words?> { game.call.said }
+pub fn now_in(game: Game) -> Size { game.call.now() }
+pub fn home_in(game: Game) -> Habitat { game.home }
 
 test "an answer about the house is taken for one about the mustard" {
-  var game = first_evening()
+  var game = Session(1)
   expect game.enter("say keep").contains("It will land at 17:40.")
   expect not game.enter("wait until 17:59").contains("Kit:")
   expect game.enter("wait 1").contains("> 17:40 Kit: Keep it, it was Dad's. 17:40 Mum: It was!")
@@ -48,21 +44,21 @@ test "each command takes its time" {
     ("", 0),
   )
 
-  var game = first_evening()
+  var game = Session(1)
   _ = game.enter(typed)
-  expect game.call.now() == 20 + length
+  expect game.now() == 20 + length
 }
 
 test "a saying can be named or typed out, and other words go as they are" {
-  var game = first_evening()
+  var game = Session(1)
   _ = game.enter("say SELL; say keep it it was dads; \"Keep the old house.\"")
-  expect game.call.said[20] == :saying(:sell)
-  expect game.call.said[21] == :saying(:keep)
-  expect game.call.said[22] == :own("Keep the old house.")
+  expect game.said()[20] == :saying(:sell)
+  expect game.said()[21] == :saying(:keep)
+  expect game.said()[22] == :own("Keep the old house.")
 }
 
 test "nothing can be recalled" {
-  var game = first_evening()
+  var game = Session(1)
   expect game.enter("recall").contains("haven't said anything")
   expect game.enter("say sell; wait 2; undo").contains("54 million kilometres away")
   expect game.enter("wait 40").contains("Kit: Let it go.")
@@ -70,7 +66,7 @@ test "nothing can be recalled" {
 }
 
 test "the notes and recall agree on the minute when words land" {
-  var game = first_evening()
+  var game = Session(1)
   expect game.enter("say keep; wait until 17:39; notes").contains("On its way, to land at 17:40")
   expect game.enter("recall").contains("342 million kilometres away")
   expect not game.enter("wait 1; notes").contains("On its way")
@@ -78,14 +74,14 @@ test "the notes and recall agree on the minute when words land" {
 }
 
 test "the kitchen is heard while you work" {
-  var game = first_evening()
+  var game = Session(1)
   expect game.enter("tend").contains("17:03 Davy: There's an offer")
   expect game.enter("go store").contains("17:06 Ros: And I say over my dead body")
   expect game.enter("unpack").contains("17:10 Mum: And I can't choose")
 }
 
 test "a keepsake gives you something to say, three times" {
-  var game = first_evening()
+  var game = Session(1)
   expect game.enter("say tin").contains("haven't found the words")
   expect game.enter("look at tin").contains("nothing of the kind")
   expect game.enter("look at the greenhouse").contains("Forty feet of runner beans")
@@ -94,11 +90,11 @@ test "a keepsake gives you something to say, three times" {
   expect game.enter("say tin to Mum; say the sandwich tin; say").contains("I'm sorry.\" (1 left)")
   expect game.enter("say I couldn't face it so I crept out, I'm sorry").contains("It will land")
   expect game.enter("say tin").contains("as many times as you can mean it")
-  expect game.call.said.count(spoken => spoken == :saying(:tin)) == 3
+  expect game.said().count(spoken => spoken == :saying(:tin)) == 3
 }
 
 test "you're told of the three tries before they run out" {
-  var game = first_evening()
+  var game = Session(1)
   found = game.enter("go bunk; unpack")
   expect found.contains("You can say it only three times")
   expect game.enter("say tin").contains("(You have two tries left for that.)")
@@ -117,7 +113,7 @@ fn mentions_a_limit(page: Str) -> Bool {
 }
 
 test "finding a saying gives its limit exactly when a fourth sending would be refused" {
-  var game = first_evening(), limited = 0, unlimited = 0
+  var game = Session(1), limited = 0, unlimited = 0
   for line in whole_search.split(';') {
     page = game.enter(line)
     (_, some(offer)) = page.cut_text("Now you can SAY ") else continue
@@ -137,7 +133,7 @@ test "finding a saying gives its limit exactly when a fourth sending would be re
 test "in any order, each sending gives that saying's own count, once, or no count if it has none" (
   sayings: List<Saying>,
 ) {
-  var game = first_evening(), sent = Map<Saying, Int>()
+  var game = Session(1), sent = Map<Saying, Int>()
   _ = game.enter(whole_search)
   for saying in sayings.first_items(100) {
     page = game.enter("say {saying.name}")
@@ -154,7 +150,7 @@ test "in any order, each sending gives that saying's own count, once, or no coun
 }
 
 test "every saying but the promises, and every card, can be found with no search" {
-  var game = first_evening()
+  var game = Session(1)
   expect not game.enter("tend; tend").contains("SAY LABEL")
   expect game.enter("tend").contains("SAY LABEL")
   for room in ["bunk", "store", "cupola"] {
@@ -163,12 +159,13 @@ test "every saying but the promises, and every card, can be found with no search
     expect game.enter("unpack").contains("nothing left here")
   }
 
-  expect Set.of(game.home.sayings()) == Set.of(Saying.all.filter(saying => saying.gist != :promise))
-  expect game.home.cards() == family.Relative.all
+  expect Set.of(game.home().sayings())
+    == Set.of(Saying.all.filter(saying => saying.gist != :promise))
+  expect game.home().cards() == family.Relative.all
 }
 
 test "each room and parcel says that there's more to find exactly when there is" {
-  var game = first_evening()
+  var game = Session(1)
   for room in ["bunk", "store", "cupola"] {
     expect game.enter("go {room}").contains("There's more here to UNPACK.")
     expect game.enter("unpack").contains("There's something else underneath.")
@@ -183,7 +180,7 @@ test "each room and parcel says that there's more to find exactly when there is"
 }
 
 test "the notes hold only what you've found and heard" {
-  var game = Game.start(5).0
+  var game = Session(5)
   expect not game.enter("notes").contains("JEAN")
   expect game.enter("go bunk; unpack; wait until 17:32; notes").contains("Began: Not that")
   expect game.enter("wait 1; notes").contains("Proposed during peas.' Began: 17:13 DAVY")
@@ -195,7 +192,7 @@ test "the notes hold only what you've found and heard" {
 }
 
 test "the notes keep every sign of a habit that you've heard, under the right name" {
-  var game = Game.start(5).0
+  var game = Session(5)
   _ = game.enter("go bunk; unpack; go store; unpack; go cupola; unpack; wait until 21:59")
   notes = game.enter("notes")
   ending = between(game.enter("sleep"), "AS THEY HEARD IT", "AFTERWARDS")
@@ -210,13 +207,13 @@ test "the notes keep every sign of a habit that you've heard, under the right na
 }
 
 test "reading your notes prints just what notes does, and takes no time" {
-  var game = first_evening()
-  expect game.enter("read notes") == first_evening().enter("notes")
-  expect game.call.now() == 20
+  var game = Session(1)
+  expect game.enter("read notes") == Session(1).enter("notes")
+  expect game.now() == 20
 }
 
 test "so does every way of looking at them, in every room" {
-  var game = first_evening()
+  var game = Session(1)
   _ = game.enter("go bunk; unpack; say tin; go {each(habitat.Room.all).name}")
   notes = game.enter("notes")
   for verb in ["read", "look at", "look", "l", "examine", "x", "open"] {
@@ -228,7 +225,7 @@ test "so does every way of looking at them, in every room" {
 
 // The kitchen's tests hold it to these same figures.
 test "Dad's cards give the true timings" {
-  var game = first_evening()
+  var game = Session(1)
   cards = game.enter("go bunk; unpack; go store; unpack; go cupola; unpack; look at cards")
   for timing in [
     "soak: 45 min later",
@@ -243,7 +240,7 @@ test "Dad's cards give the true timings" {
 }
 
 test "help's example of timing comes true if you follow it" {
-  var game = first_evening()
+  var game = Session(1)
   help = game.enter("help")
   expect help.contains(
     "To land words at 18:50, say them at 18:30, while you're still hearing 18:10."
@@ -264,20 +261,20 @@ test "each chore takes as long as help says" {
     ("Search this room", "{playing.the_apology}; wait 40", "search"),
   )
 
-  var game = first_evening()
+  var game = Session(1)
   promised = between(game.enter("{before}; help"), usage, " minutes)")
-  start = game.call.now()
+  start = game.now()
   _ = game.enter(chore)
-  expect promised.ends_with("({game.call.now() - start}")
+  expect promised.ends_with("({game.now() - start}")
 }
 
 test "a chore that's begun in the last minute is finished before the ending" {
-  page = first_evening().enter("go bunk; wait until 21:59; unpack")
+  page = Session(1).enter("go bunk; wait until 21:59; unpack")
   expect between(page, "Now you can SAY TIN", "The line goes quiet").contains("I crept out")
 }
 
 test "the ending shows each remark beside what you were answering, and beside what they were" {
-  ending = first_evening().enter("say keep; wait until 21:50; say Goodnight, Bishop; sleep")
+  ending = Session(1).enter("say keep; wait until 21:50; say Goodnight, Bishop; sleep")
   yours = between(ending, "AS YOU HEARD IT", "AS THEY HEARD IT")
   theirs = between(ending, "AS THEY HEARD IT", "AFTERWARDS")
   expect yours.contains("do we let it go? > 17:20 Kit: Keep it, it was Dad's. 17:23 Davy:")
@@ -306,7 +303,7 @@ test "the kitchen's verdict and the epilogue both follow your vote, and whom you
     ("say miss", "", "The house is never quite decided.", "The offer lapses."),
   )
 
-  var game = Game.start(5).0, outcomes = List<Text>(), mended = 0
+  var game = Session(5), outcomes = List<Text>(), mended = 0
   _ = game.enter("go bunk; unpack; unpack; go store; unpack; unpack; greenhouse; tend; tend; tend")
   for (apology, if_said, if_not) in [
     ("wait until 18:52; say letter", "You finish the letter.", "Mum says that it was lovely"),
@@ -352,7 +349,7 @@ test "each happy misunderstanding is remembered once in the epilogue" {
     scene =
       Evening(number).scenes.first_where(scene => scene.subject == :trifle(trifle)) else continue
     twice = "wait until {on_clock(scene.start - 20)}; say {remark}; say {remark}"
-    var game = Game.start(number).0
+    var game = Session(number)
     ending = game.enter("{twice}; sleep")
     expect between(ending, "AFTERWARDS", "THE END").count(legacy) == 1
 
@@ -364,21 +361,7 @@ test "each happy misunderstanding is remembered once in the epilogue" {
   panic("none of these evenings has the {trifle.name}")
 }
 
-test "quitting skips the ending" { expect not first_evening().enter("quit").contains("THE END") }
-
-// The timed lines of a page, from one heading to the next, with their minutes.
-fn timed_lines(page: Page, heading: Str) -> List<(Int, Text)> {
-  start =
-    page.paragraphs.find_where(paragraph => paragraph.text == heading) else panic("no {heading}")
-
-  var found = List<(Int, Text)>()
-  for paragraph in page.paragraphs[start + 2..] {
-    minute = minutes.from_clock(paragraph.margin.trim_chars(">").trim()) else break
-    found.push((minute, paragraph.text))
-  }
-
-  found
-}
+test "quitting skips the ending" { expect not Session(1).enter("quit").contains("THE END") }
 
 test "however you play, the two evenings hold the same lines, twenty minutes apart" (
   number: evening.Number,
@@ -387,23 +370,22 @@ test "however you play, the two evenings hold the same lines, twenty minutes apa
   var game = Game.start(number).0, last_page = Page {}
   for command in commands + [Command.sleep] {
     if game.is_over() or command is :quit { continue }
-    said_before = copy game.call.said
+    said_before = said_in(game)
     last_page = game.play(command)
-    expect game.call.said[..said_before.size] == said_before
+    expect said_in(game)[..said_before.size] == said_before
   }
 
-  yours = timed_lines(last_page, "THE EVENING AS YOU HEARD IT")
-  theirs = timed_lines(last_page, "THE EVENING AS THEY HEARD IT")
-  family_at_home = theirs.filter(((at, text)) => at <= 280 and not text.starts_with("Kit:"))
-  family_on_mars = yours.filter(((_, text)) => {
-    not text.starts_with("Kit:") and not text.starts_with("(Your voice")
+  (yours, theirs) = two_evenings(last_page)
+  family_at_home = theirs.filter(line => line.minute <= 280 and not line.text.starts_with("Kit:"))
+  family_on_mars = yours.filter(line => {
+    not line.text.starts_with("Kit:") and not line.text.starts_with("(Your voice")
   })
 
-  expect family_on_mars == family_at_home.map(((at, text)) => (at + 20, text))
+  expect family_on_mars == family_at_home.map(line => Timed { ..line, minute: line.minute + 20 })
 
-  sent = yours.filter(((_, text)) => text.starts_with("Kit:")).map(((at, _)) => at + 20)
-  expect sent == theirs.filter(((_, text)) => text.starts_with("Kit:")).map(((at, _)) => at)
-  expect sent.size == game.call.said.count(spoken => spoken is not none)
+  sent = yours.filter(line => line.text.starts_with("Kit:")).map(line => line.minute + 20)
+  expect sent == theirs.filter(line => line.text.starts_with("Kit:")).map(line => line.minute)
+  expect sent.size == said_in(game).count(spoken => spoken is not none)
 }
 
 test "each saying is understood by its name and by its wording" {
@@ -444,16 +426,16 @@ test "words of your own are sent whole, as you typed them" {
     "on and ".repeat(2000) + "on",
   )
 
-  var game = first_evening()
+  var game = Session(1)
   _ = game.enter("say {remark}")
-  expect game.call.said[20] == :own(remark)
+  expect game.said()[20] == :own(remark)
 }
 
 const no_vote_notice = "(That won't count as a vote. If you meant one, SAY KEEP or SAY SELL.)"
 
 // Checks what comes of a remark about keeping or selling that's timed to land in the final vote.
 fn expect_no_vote_from(remark: Str) {
-  var game = first_evening()
+  var game = Session(1)
   sending = game.enter("wait until 21:12; say {remark}")
   expect sending.starts_with("You say: \"{remark}\" (It will land at 21:32.) {no_vote_notice}")
 
@@ -507,7 +489,7 @@ test "a plain answer to Mum's question is the saying, and decides the house" {
     ("Sell the house", "Let it go. It's done its job.", "sold"),
   )
 
-  var game = first_evening()
+  var game = Session(1)
   expect not game.enter("wait until 21:12; say {remark}").contains("won't count")
   ending = game.enter("sleep")
   expect ending.contains("> 21:32 Kit: {landed}")
@@ -526,7 +508,7 @@ test "a sell with anything added goes as typed, and leaves the house kept" {
     "Let. It. Go. 👎",
   )
 
-  var game = first_evening()
+  var game = Session(1)
   sending = game.enter("wait until 21:12; say keep; say {remark}")
   expect sending.starts_with("You say: \"{remark}\" (It will land at 21:33.) {no_vote_notice}")
 
@@ -544,7 +526,7 @@ test "a sell with only plain punctuation or an address overturns a keep" {
     "to Aunt Ros: sell",
   )
 
-  var game = first_evening()
+  var game = Session(1)
   sending = game.enter("wait until 21:12; say keep; say {remark}")
   expect sending.starts_with("You say: \"Let it go. It's done its job.\"")
   expect not sending.contains("won't count")
@@ -621,8 +603,8 @@ test "any word but 'the' makes a vote your own words, with the notice, however i
 }
 
 test "words of your own leave an earlier vote standing" {
-  ending = first_evening()
-    .enter("wait until 18:45; say sell; wait until 21:12; say Please don't sell; sleep")
+  ending =
+    Session(1).enter("wait until 18:45; say sell; wait until 21:12; say Please don't sell; sleep")
 
   expect ending.contains("19:05 (Pip, who is keeping score, writes KIT: SELL")
   expect not ending.contains("KIT: KEEP")
@@ -630,7 +612,7 @@ test "words of your own leave an earlier vote standing" {
 }
 
 test "a real vote isn't taken for a repeat of your own words" {
-  ending = first_evening().enter("wait until 21:12; say Please don't sell; say keep; sleep")
+  ending = Session(1).enter("wait until 21:12; say Please don't sell; say keep; sleep")
   expect ending.contains(
     "21:33 Ros: There. Kit says keep the house. Sense, from two hundred million miles away. "
       + "21:33 (Pip, who is keeping score, writes KIT: KEEP"
@@ -641,7 +623,7 @@ test "a real vote isn't taken for a repeat of your own words" {
 }
 
 test "on another subject, your own keep gets the notice, and can still be a happy accident" {
-  var game = first_evening()
+  var game = Session(1)
   expect game.enter("say Keep the mustard").contains(no_vote_notice)
   expect game.enter("wait 40").contains(
     "17:40 Mum: Keep the mustard? Well, if it means that much to you, love. "
@@ -662,12 +644,12 @@ test "you're told at once that words about keeping or selling won't count" {
     ("keep", false),
   )
 
-  expect first_evening().enter("say {remark}").contains("won't count as a vote") == is_warned
+  expect Session(1).enter("say {remark}").contains("won't count as a vote") == is_warned
 }
 
 test "a quotation at either end of your words keeps its marks" {
   remark = each(`Tell Davy "sorry"`, `"Home" is the word`)
-  expect first_evening().enter("say {remark}; wait 40").contains("Kit: {remark} 17:40")
+  expect Session(1).enter("say {remark}; wait 40").contains("Kit: {remark} 17:40")
 }
 
 table Piece   | text: Str {
@@ -685,13 +667,13 @@ test "whatever words of your own are made of, every character is sent" (
   after: List<Piece>,
 ) {
   remark = (before + [Piece.word] + after).map(piece => piece.text).join(" ")
-  var game = first_evening()
+  var game = Session(1)
   _ = game.enter("say {remark}")
-  expect game.call.said[20] == :own(remark)
+  expect game.said()[20] == :own(remark)
 }
 
 test "a saying can be addressed to Aunt Ros, and talking to Mum doesn't send 'to Mum'" {
-  var game = Game.start(5).0
+  var game = Session(5)
   expect game.enter("tend; tend; tend; wait until 19:39; say label to Aunt Ros; wait 40")
     .contains("My bean. On Mars.")
   expect game.enter("talk to Mum").contains("on the tip of your tongue")
@@ -761,13 +743,13 @@ test "no name of sell that ends in a listener is the saying, and each gets the n
 }
 
 test "a keep that's addressed to somebody still keeps the house" {
-  ending = first_evening().enter("wait until 21:12; say keep to Mum; sleep")
+  ending = Session(1).enter("wait until 21:12; say keep to Mum; sleep")
   expect ending.contains("AFTERWARDS The house is kept")
 }
 
 test "a command that names a listener, and has no words for them, sends nothing" {
   listener = each_listener()
-  var game = first_evening()
+  var game = Session(1)
   for typed in [
     "say @",
     "say @!",
@@ -778,7 +760,7 @@ test "a command that names a listener, and has no words for them, sends nothing"
     "talk to @ about the house",
   ] {
     expect game.enter(typed.replace("@", listener)).contains("on the tip of your tongue")
-    expect game.call.now() == 20
+    expect game.now() == 20
   }
 }
 
@@ -787,40 +769,39 @@ test "a name with any other word is something to send" {
 }
 
 test "'sleep until 19:00' doesn't throw the evening away, and the airlock isn't a parcel" {
-  var game = first_evening()
+  var game = Session(1)
   expect not game.enter("sleep until 19:00").contains("THE END")
   expect game.enter("go store; open airlock").contains("careful not to slam")
-  expect game.call.now() == 23
+  expect game.now() == 23
 }
 
 test "Mum doesn't agree that it was Dad's when you haven't said so" {
-  page = first_evening().enter("say Keep the old house; wait 40")
+  page = Session(1).enter("say Keep the old house; wait 40")
   expect page.contains("Kit: Keep the old house") and not page.contains("It was!")
   expect page.contains("The mustard is lifted onto the mantelpiece")
 }
 
 test "the opening, the list of sayings and help all say how to vote" {
-  (new_game, opening) = Game.start(1)
-  var game = new_game
-  for page in [opening.text().words().list().join(" "), game.enter("say"), game.enter("help")] {
+  var game = Session(1)
+  for page in [Session(1).opening, game.enter("say"), game.enter("help")] {
     expect page.contains("SAY KEEP and SAY SELL are how you vote")
   }
 }
 
 test "a bare whole number lists the sayings, but one with a full stop is sent" {
-  var game = first_evening()
+  var game = Session(1)
   expect game.enter("say ask mum; say 3").contains("on the tip of your tongue")
   expect game.enter("say 3.").starts_with("You say: \"3.\" (It will land at 17:41.)")
 }
 
 test "a vote that's sent at 21:19 counts" {
-  expect first_evening()
+  expect Session(1)
     .enter("wait until 21:19; say keep; sleep")
     .contains("AFTERWARDS The house is kept")
 }
 
 test "a vote that's sent at 21:20 is too late, though recall says that they've heard it" {
-  var game = first_evening()
+  var game = Session(1)
   expect game.enter("wait until 21:20; say keep; wait until 21:50; recall")
     .starts_with("They've heard it. It's part of the family now.")
   expect game.enter("sleep").contains("AFTERWARDS The offer lapses.")

@@ -1,4 +1,5 @@
 import ./family { Grievance }
+import ./playing { answer_to }
 import ./words { Saying }
 
 // An evening with no word from Mars, as each line with its minute.
@@ -97,11 +98,6 @@ test "only the dog hears what lands after bedtime" {
   expect kitchen.answer(280, :saying(:sorry)).contains("Bishop hears you")
 }
 
-fn answer_for(tonight: Evening, relative: Relative) -> Words {
-  grievance = tonight.grievance_of(relative)
-  :saying(Saying.all.first_where(saying => saying.answers == grievance) else panic("no answer"))
-}
-
 // A relative, and the line that begins their quiet moment.
 fn each_quiet_sign() -> (Relative, Text) {
   each(
@@ -116,7 +112,7 @@ test "the right words mend a quarrel in the ten quiet minutes, and at no other t
   starts = minutes_of(left_alone(3), sign)
   for minute in 0..320 {
     var kitchen = Kitchen(Evening(3))
-    _ = kitchen.live(minute, answer_for(kitchen.tonight, relative))
+    _ = kitchen.live(minute, :saying(answer_to(kitchen.tonight, relative)))
     is_quiet = starts.any(start => start <= minute < start + 10)
     expect kitchen.mended == if is_quiet { List.filled(1, relative) } else { [] }
   }
@@ -125,14 +121,14 @@ test "the right words mend a quarrel in the ten quiet minutes, and at no other t
 test "a plain sorry isn't enough, and nor is the answer to another evening's grievance" {
   var kitchen = Kitchen(Evening(1))
   peas = minutes_of(left_alone(1), "to shell the peas")[0]
-  right = answer_for(kitchen.tonight, :mum)
-  for saying in Saying.all.filter(other => right != :saying(other)) {
+  right = answer_to(kitchen.tonight, :mum)
+  for saying in Saying.all.filter(other => other != right) {
     _ = kitchen.live(peas, :saying(saying))
   }
 
   expect kitchen.mended.is_empty()
-  expect kitchen.answer(peas + 1, right).starts_with("(The peas stop.)")
-  expect kitchen.answer(peas + 2, right).contains("I've got it safe")
+  expect kitchen.answer(peas + 1, :saying(right)).starts_with("(The peas stop.)")
+  expect kitchen.answer(peas + 2, :saying(right)).contains("I've got it safe")
   expect kitchen.mended == [Relative.mum]
 }
 
@@ -321,7 +317,7 @@ test "a wish is named only to that relative's question, in their ten quiet minut
   starts = minutes_of(left_alone(3), sign)
   var before = Kitchen(Evening(3))
   if is_mended {
-    _ = before.live(starts[0], answer_for(before.tonight, relative))
+    _ = before.live(starts[0], :saying(answer_to(before.tonight, relative)))
   }
 
   wish = before.tonight.wish_of(relative)

@@ -1,24 +1,13 @@
 // The line in the notes that says where you stand with each of them.
-import ./command
-import ./game { Game }
-import ./playing { Session, between, davys_promise_found, the_apology }
+import ./playing { Session, between, davys_promise_found, stopwatch_found, the_apology }
 
 const not_yet = "Not made up yet."
 const too_late = "Past mending tonight."
 
-const stopwatch_found = "go store; unpack; unpack"
-
-// Reads the notes, and returns what's on the line directly under each name.
-fn Game.now_lines(edit self) -> List<Text> {
-  notes = @play(command.parse("notes")).text()
-  ["MUM", "DAVY", "AUNT ROS"].map(name => between(notes, "{name}\n  Now:    ", "\n"))
-}
-
-// Mum's line, Davy's and Ros's, after these commands on evening 1.
+// Reads the notes after these commands on evening 1, and returns the line directly under each name.
 fn lines_after(commands: Str) -> List<Text> {
-  var game = Game.start(1).0
-  for line in commands.split(';') { _ = game.play(command.parse(line)) }
-  game.now_lines()
+  notes = Session(1).play("{commands}; notes").text()
+  ["MUM", "DAVY", "AUNT ROS"].map(name => between(notes, "{name}\n  Now:    ", "\n"))
 }
 
 fn only_davy(line: Str) -> List<Text> { [not_yet, line, not_yet] }

@@ -9,27 +9,16 @@ import ./family { Relative }
 import ./game { Game }
 import ./minutes
 import ./page { Page, Paragraph }
+import ./playing { Timed, answer_to, as_timed, position, two_evenings }
 import ./story/peace
-import ./words { Saying, wording }
+import ./words { wording }
 
 // A page, and the time on Mars once it's printed.
 data Turn { paragraphs: List<Paragraph>, now: Int }
 
-// A line that has a time in its margin.
-data Timed { minute: Int, text: Text }
-
 data Playthrough { turns: List<Turn>, yours: List<Timed>, theirs: List<Timed>, afterwards: Text }
 
 const goodbye = "The line goes quiet. It has been quiet for twenty minutes."
-
-fn as_timed(paragraph: Paragraph) -> Timed? {
-  minute = try minutes.from_clock(paragraph.margin.trim_chars(">").trim())
-  Timed { minute, text: paragraph.text }
-}
-
-fn position(page: Page, text: Str) -> Size {
-  page.paragraphs.find_where(paragraph => paragraph.text == text) else panic("no {text}")
-}
 
 fn clock_at(text: Str) -> Int {
   minutes.from_clock(text[..5]) else panic("no time in {text}")
@@ -53,12 +42,11 @@ fn play_through(number: evening.Number, typed: [Text]) -> Playthrough {
   }
 
   turns.push(Turn { paragraphs: page.paragraphs[..position(page, goodbye)], now: 300 })
-  first = position(page, "THE EVENING AS YOU HEARD IT")
-  second = position(page, "THE EVENING AS THEY HEARD IT")
+  (yours, theirs) = two_evenings(page)
   Playthrough {
     turns,
-    yours: page.paragraphs[first..second].filter_map(as_timed),
-    theirs: page.paragraphs[second..].filter_map(as_timed),
+    yours,
+    theirs,
     afterwards: page.paragraphs[position(page, "AFTERWARDS")..]
       .map(paragraph => paragraph.text)
       .join(" "),
@@ -148,11 +136,6 @@ table regret(relative: Relative) -> Str {
   :mum  => "Mum says that it was lovely"
   :davy => "Davy drives home"
   :ros  => "Aunt Ros sends a card"
-}
-
-fn answer_to(tonight: Evening, relative: Relative) -> Saying {
-  Saying.all.first_where(saying => saying.answers == tonight.grievance_of(relative))
-    else panic("no answer")
 }
 
 fn minutes_of(lines: [Timed], start: Str) -> List<Int> {
