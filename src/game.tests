@@ -775,12 +775,6 @@ test "'sleep until 19:00' doesn't throw the evening away, and the airlock isn't 
   expect game.now() == 23
 }
 
-test "Mum doesn't agree that it was Dad's when you haven't said so" {
-  page = Session(1).enter("say Keep the old house; wait 40")
-  expect page.contains("Kit: Keep the old house") and not page.contains("It was!")
-  expect page.contains("The mustard is lifted onto the mantelpiece")
-}
-
 test "the opening, the list of sayings and help all say how to vote" {
   var game = Session(1)
   for page in [Session(1).opening, game.enter("say"), game.enter("help")] {

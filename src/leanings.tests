@@ -1,5 +1,5 @@
-// How the player's own words about keeping and selling are understood. Each sentence is built from
-// what it means, by putting a request in the place of the @ in a frame.
+// How the player's own words about keeping and selling are understood. Most sentences are built
+// from what they mean, by putting a request in the place of the @ in a frame.
 import ./evening { Evening }
 import ./kitchen { Kitchen }
 import ./playing { Session }
@@ -127,4 +127,10 @@ test "a request about the mustard is understood only in the forms that the game 
   )
 
   expect Session(1).enter("say {remark}; wait 39").contains("17:40 Mum: {reply}")
+}
+
+test "Mum doesn't agree that it was Dad's when you haven't said so" {
+  page = Session(1).enter("say Keep the old house; wait 40")
+  expect page.contains("Kit: Keep the old house") and not page.contains("It was!")
+  expect page.contains("The mustard is lifted onto the mantelpiece")
 }
