@@ -85,3 +85,18 @@ fn evening_in(section: [Paragraph]) -> List<Timed> {
   expect section[2..2 + lines.size].all(paragraph => as_timed(paragraph) is not none)
   lines
 }
+
+pub const no_vote_notice = "(That won't count as a vote. If you meant one, SAY KEEP or SAY SELL.)"
+
+// Checks what comes of a remark about keeping or selling that's timed to land in the final vote.
+pub fn expect_no_vote_from(remark: Str) {
+  var game = Session(1)
+  sending = game.enter("wait until 21:12; say {remark}")
+  expect sending.starts_with("You say: \"{remark}\" (It will land at 21:32.) {no_vote_notice}")
+
+  ending = game.enter("sleep")
+  expect between(ending, "> 21:32 Kit: {remark} ", " 21:35 Ros")
+    == "21:32 Mum: I shan't guess at that, love. If it's a vote, can you give us a plain keep or sell?"
+  expect not ending.contains("KIT:")
+  expect ending.contains("AFTERWARDS The offer lapses.")
+}
