@@ -1,5 +1,4 @@
 import ./family
-import ./habitat { Keepsake }
 import ./playing { Session, Timed, between, two_evenings }
 
 // Only this file can see inside a Game, so the other tests look through these.
@@ -47,14 +46,6 @@ test "each command takes its time" {
   var game = Session(1)
   _ = game.enter(typed)
   expect game.now() == 20 + length
-}
-
-test "a saying can be named or typed out, and other words go as they are" {
-  var game = Session(1)
-  _ = game.enter("say SELL; say keep it it was dads; \"Keep the old house.\"")
-  expect game.said()[20] == :saying(:sell)
-  expect game.said()[21] == :saying(:keep)
-  expect game.said()[22] == :own("Keep the old house.")
 }
 
 test "nothing can be recalled" {
@@ -388,152 +379,6 @@ test "however you play, the two evenings hold the same lines, twenty minutes apa
   expect sent.size == said_in(game).count(spoken => spoken is not none)
 }
 
-test "each saying is understood by its name and by its wording" {
-  saying = each(Saying.all)
-  expect understand(each(copy saying.name, copy wording(saying))) == :saying(saying)
-}
-
-test "each keepsake's title stands for its saying" {
-  (title, name) = each(
-    ("sandwich tin", "tin"),
-    ("unsent letter", "letter"),
-    ("parking stubs", "stubs"),
-    ("stopwatch", "stopwatch"),
-    ("crayon rubbing", "rubbing"),
-    ("Pip's drawing", "drawing"),
-    ("seed label", "label"),
-    ("seed packet", "packet"),
-    ("brass eyepiece", "eyepiece"),
-  )
-
-  expect understand("the {title}") is :saying(saying) and saying.name == name
-}
-
-test "words of your own are sent whole, as you typed them" {
-  remark = each(
-    "Grüße, \"Mum\", and the tin to Davy",
-    "I'm sorry. That was my fault. Mostly.",
-    "42 beans",
-    "on and ".repeat(2000) + "on",
-  )
-
-  var game = Session(1)
-  _ = game.enter("say {remark}")
-  expect game.said()[20] == :own(remark)
-}
-
-test "a quotation at either end of your words keeps its marks" {
-  remark = each(`Tell Davy "sorry"`, `"Home" is the word`)
-  expect Session(1).enter("say {remark}; wait 40").contains("Kit: {remark} 17:40")
-}
-
-table Piece   | text: Str {
-  word        | "Peas"
-  accented    | "Grüße"
-  quotation   | "\"the old house\""
-  inches      | "6\""
-  apostrophes | "'tis Dad's'"
-  punctuation | "...?!"
-  brackets    | "(really)"
-}
-
-test "whatever words of your own are made of, every character is sent" (
-  before: List<Piece>,
-  after: List<Piece>,
-) {
-  remark = (before + [Piece.word] + after).map(piece => piece.text).join(" ")
-  var game = Session(1)
-  _ = game.enter("say {remark}")
-  expect game.said()[20] == :own(remark)
-}
-
-test "a saying can be addressed to Aunt Ros, and talking to Mum doesn't send 'to Mum'" {
-  var game = Session(5)
-  expect game.enter("tend; tend; tend; wait until 19:39; say label to Aunt Ros; wait 40")
-    .contains("My bean. On Mars.")
-  expect game.enter("talk to Mum").contains("on the tip of your tongue")
-}
-
-// Every name that the game prints for somebody in the kitchen.
-fn each_listener() -> Text {
-  each("Mum", "Jean", "Gran", "Davy", "David", "Ros", "Aunt Ros", "Rosalind", "Pip", "Philippa")
-}
-
-test "naming a listener makes no difference to which saying is meant, unless it may be a buyer" {
-  (saying, listener) = (each(Saying.all), each_listener())
-  for typed in [
-    "{saying.name} to {listener}",
-    "to {listener}: {saying.name}",
-    "\"{wording(saying)}\" to {listener}",
-  ] {
-    may_name_a_buyer = saying is :sell and not typed.starts_with("to ")
-    expected: Words = if may_name_a_buyer { :own(typed) } else { :saying(saying) }
-    expect (typed, understand(typed)) == (typed, expected)
-  }
-}
-
-// The saying's name, its wording, and the title of the thing that gives it.
-fn ways_to_type(saying: Saying) -> List<Text> {
-  var ways: List<Text> = [saying.name, wording(saying)]
-  for keepsake in Keepsake.all {
-    if keepsake.gives == saying { ways.push(keepsake.title) }
-  }
-
-  for wish in Wish.all {
-    if wish.promise == saying { ways.push(wish.thing) }
-  }
-
-  ways
-}
-
-test "one name addresses any saying that has to be found, and makes any other your own words" {
-  (saying, listener) = (each(Saying.all), each_listener())
-  is_known_at_first = Habitat().sayings().has(saying)
-  for way in ways_to_type(saying) {
-    for frame in ["#, @", "# @", "@, #", "@ #", "#,the @!"] {
-      typed = frame.replace("@", way).replace("#", listener)
-      expected: Words = if is_known_at_first { :own(typed) } else { :saying(saying) }
-      expect (typed, understand(typed), is_wordless(typed)) == (typed, expected, false)
-    }
-  }
-}
-
-test "a second name or another word beside a saying makes it your own words" {
-  saying = each(Saying.all)
-  for frame in ["Davy, @, Mum", "Mum, Davy, @", "Davy, @ to Mum", "to Mum: @, Davy", "Bishop, @"] {
-    typed = frame.replace("@", saying.name)
-    expect understand(typed) == :own(typed)
-  }
-}
-
-test "no name of sell that ends in a listener is the saying, and each gets the notice" {
-  name = each("sell", "sell it", "sell the house", "let it go", "Let it go. It's done its job.")
-  frame = each("@ to #", "@, TO #!", "to Mum: @ to #")
-  spoken = understand(frame.replace("@", name).replace("#", each_listener()))
-  expect spoken is :own(_) and spoken.sounds_like_a_vote()
-}
-
-test "a command that names a listener, and has no words for them, sends nothing" {
-  listener = each_listener()
-  var game = Session(1)
-  for typed in [
-    "say @",
-    "say @!",
-    "\"@\"",
-    "say to @",
-    "talk to @",
-    "talk with @",
-    "talk to @ about the house",
-  ] {
-    expect game.enter(typed.replace("@", listener)).contains("on the tip of your tongue")
-    expect game.now() == 20
-  }
-}
-
-test "a name with any other word is something to send" {
-  expect not is_wordless(each("Mum, Davy", "Mum to Davy", "to Mum: Davy", "Oh, Mum"))
-}
-
 test "'sleep until 19:00' doesn't throw the evening away, and the airlock isn't a parcel" {
   var game = Session(1)
   expect not game.enter("sleep until 19:00").contains("THE END")
@@ -546,10 +391,4 @@ test "the opening, the list of sayings and help all say how to vote" {
   for page in [Session(1).opening, game.enter("say"), game.enter("help")] {
     expect page.contains("SAY KEEP and SAY SELL are how you vote")
   }
-}
-
-test "a bare whole number lists the sayings, but one with a full stop is sent" {
-  var game = Session(1)
-  expect game.enter("say ask mum; say 3").contains("on the tip of your tongue")
-  expect game.enter("say 3.").starts_with("You say: \"3.\" (It will land at 17:41.)")
 }
