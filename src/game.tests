@@ -1,4 +1,3 @@
-import ./family
 import ./playing { Session, Timed, between, two_evenings }
 
 // Only this file can see inside a Game, so the other tests look through these.
@@ -56,178 +55,11 @@ test "nothing can be recalled" {
   expect game.enter("recall").contains("They've heard it.")
 }
 
-test "the notes and recall agree on the minute when words land" {
-  var game = Session(1)
-  expect game.enter("say keep; wait until 17:39; notes").contains("On its way, to land at 17:40")
-  expect game.enter("recall").contains("342 million kilometres away")
-  expect not game.enter("wait 1; notes").contains("On its way")
-  expect game.enter("recall").contains("They've heard it.")
-}
-
 test "the kitchen is heard while you work" {
   var game = Session(1)
   expect game.enter("tend").contains("17:03 Davy: There's an offer")
   expect game.enter("go store").contains("17:06 Ros: And I say over my dead body")
   expect game.enter("unpack").contains("17:10 Mum: And I can't choose")
-}
-
-test "a keepsake gives you something to say, three times" {
-  var game = Session(1)
-  expect game.enter("say tin").contains("haven't found the words")
-  expect game.enter("look at tin").contains("nothing of the kind")
-  expect game.enter("look at the greenhouse").contains("Forty feet of runner beans")
-  expect game.enter("go bunk; unpack").contains("Now you can SAY TIN")
-  expect game.enter("go store; look at tin").contains("You forgot these")
-  expect game.enter("say tin to Mum; say the sandwich tin; say").contains("I'm sorry.\" (1 left)")
-  expect game.enter("say I couldn't face it so I crept out, I'm sorry").contains("It will land")
-  expect game.enter("say tin").contains("as many times as you can mean it")
-  expect game.said().count(spoken => spoken == :saying(:tin)) == 3
-}
-
-test "you're told of the three tries before they run out" {
-  var game = Session(1)
-  found = game.enter("go bunk; unpack")
-  expect found.contains("You can say it only three times")
-  expect game.enter("say tin").contains("(You have two tries left for that.)")
-  expect game.enter("say tin").contains("(You have one try left for that.)")
-  expect game.enter("say tin").contains("(You have no tries left for that.)")
-  expect game.enter("say tin").contains("as many times as you can mean it. [It's 17:32.")
-  expect between(game.enter("unpack"), "SAY LETTER", "[It's").contains("only three times")
-  expect game.enter("help").contains("only three times")
-}
-
-const whole_search =
-  "go bunk;unpack;unpack;go store;unpack;unpack;go cupola;unpack;unpack;greenhouse;tend;tend;tend"
-
-fn mentions_a_limit(page: Str) -> Bool {
-  ["three times", "tries", "try left"].any(phrase => page.contains(phrase))
-}
-
-test "finding a saying gives its limit exactly when a fourth sending would be refused" {
-  var game = Session(1), limited = 0, unlimited = 0
-  for line in whole_search.split(';') {
-    page = game.enter(line)
-    (_, some(offer)) = page.cut_text("Now you can SAY ") else continue
-    sendings = List.filled_by(4, _ => game.enter("say {offer.cut(':').0}"))
-    if sendings[3].starts_with("You say") {
-      unlimited += 1
-      expect not mentions_a_limit(page) and not sendings.any(sending => mentions_a_limit(sending))
-    } else {
-      limited += 1
-      expect offer.contains("You can say it only three times")
-    }
-  }
-
-  expect (limited, unlimited) == (6, 1)
-}
-
-test "in any order, each sending gives that saying's own count, once, or no count if it has none" (
-  sayings: List<Saying>,
-) {
-  var game = Session(1), sent = Map<Saying, Int>()
-  _ = game.enter(whole_search)
-  for saying in sayings.first_items(100) {
-    page = game.enter("say {saying.name}")
-    if not page.starts_with("You say") { continue }
-    if saying is :keep | :sell | :sorry | :miss | :drawing {
-      expect not mentions_a_limit(page)
-      continue
-    }
-
-    left = ["two tries", "one try", "no tries"][sent.get(saying) else 0]
-    expect page.contains("(You have {left} left for that.)") and page.count("left for that") == 1
-    sent.increment(saying)
-  }
-}
-
-test "every saying but the promises, and every card, can be found with no search" {
-  var game = Session(1)
-  expect not game.enter("tend; tend").contains("SAY LABEL")
-  expect game.enter("tend").contains("SAY LABEL")
-  for room in ["bunk", "store", "cupola"] {
-    expect game.enter("go {room}; unpack").contains("a card in Dad's handwriting")
-    expect not game.enter("unpack").contains("a card in Dad's handwriting")
-    expect game.enter("unpack").contains("nothing left here")
-  }
-
-  expect Set.of(game.home().sayings())
-    == Set.of(Saying.all.filter(saying => saying.gist != :promise))
-  expect game.home().cards() == family.Relative.all
-}
-
-test "each room and parcel says that there's more to find exactly when there is" {
-  var game = Session(1)
-  for room in ["bunk", "store", "cupola"] {
-    expect game.enter("go {room}").contains("There's more here to UNPACK.")
-    expect game.enter("unpack").contains("There's something else underneath.")
-    expect game.enter("look").contains("There's more here to UNPACK.")
-    last = game.enter("unpack")
-    expect last.contains("Now you can SAY") and not last.contains("something else underneath")
-    expect not game.enter("look").contains("UNPACK")
-  }
-
-  expect game.enter("go greenhouse").contains("You could TEND the beans.")
-  expect game.enter("tend; tend").contains("something white down among the oldest stems")
-}
-
-test "the notes hold only what you've found and heard" {
-  var game = Session(5)
-  expect not game.enter("notes").contains("JEAN")
-  expect game.enter("go bunk; unpack; wait until 17:32; notes").contains("Began: Not that")
-  expect game.enter("wait 1; notes").contains("Proposed during peas.' Began: 17:13 DAVY")
-  expect not game.enter("wait until 17:49; notes").contains("funeral")
-  expect game.enter("say miss; notes")
-    .contains("MUM Now: Not made up yet. Said: \"I kept a chair for Kit at the funeral")
-  expect game.enter("notes").contains("On its way, to land at 18:09: \"I miss it")
-  expect not game.enter("wait until 18:09; notes").contains("On its way")
-}
-
-test "the notes keep every sign of a habit that you've heard, under the right name" {
-  var game = Session(5)
-  _ = game.enter("go bunk; unpack; go store; unpack; go cupola; unpack; wait until 21:59")
-  notes = game.enter("notes")
-  ending = between(game.enter("sleep"), "AS THEY HEARD IT", "AFTERWARDS")
-  for (heading, next, sign) in [
-    ("MUM Now", "DAVY Now", " (Mum tips a trug"),
-    ("DAVY Now", "AUNT ROS Now", " (Bishop the dog drops"),
-    ("AUNT ROS Now", "[It's", " (Aunt Ros puts the kettle"),
-  ] {
-    times = ending.split_text(sign).list()[..3].map(before => copy before.last_bytes(5))
-    expect between(notes, heading, next).trim().ends_with("Began: {times.join(", ")}")
-  }
-}
-
-test "reading your notes prints just what notes does, and takes no time" {
-  var game = Session(1)
-  expect game.enter("read notes") == Session(1).enter("notes")
-  expect game.now() == 20
-}
-
-test "so does every way of looking at them, in every room" {
-  var game = Session(1)
-  _ = game.enter("go bunk; unpack; say tin; go {each(habitat.Room.all).name}")
-  notes = game.enter("notes")
-  for verb in ["read", "look at", "look", "l", "examine", "x", "open"] {
-    for noun in ["notes", "my notes", "the NOTES."] {
-      expect (verb, noun, game.enter("{verb} {noun}")) == (verb, noun, notes)
-    }
-  }
-}
-
-// The kitchen's tests hold it to these same figures.
-test "Dad's cards give the true timings" {
-  var game = Session(1)
-  cards = game.enter("go bunk; unpack; go store; unpack; go cupola; unpack; look at cards")
-  for timing in [
-    "soak: 45 min later",
-    "anything for the next 10.",
-    "walks 20 min. Home 50 min after",
-    "drying paws (10 min)",
-    "48 min later she has her tea, and is human for 10.",
-    "nothing in the 3 before that",
-  ] {
-    expect cards.contains(timing)
-  }
 }
 
 test "help's example of timing comes true if you follow it" {

@@ -1,5 +1,58 @@
-// The line in the notes that says where you stand with each of them.
+// The notes: the clues that they gather, and the line that says where you stand with each relative.
+import ./habitat { Room }
 import ./playing { Session, between, davys_promise_found, stopwatch_found, the_apology }
+
+test "the notes hold only what you've found and heard" {
+  var game = Session(5)
+  expect not game.enter("notes").contains("JEAN")
+  expect game.enter("go bunk; unpack; wait until 17:32; notes").contains("Began: Not that")
+  expect game.enter("wait 1; notes").contains("Proposed during peas.' Began: 17:13 DAVY")
+  expect not game.enter("wait until 17:49; notes").contains("funeral")
+  expect game.enter("say miss; notes")
+    .contains("MUM Now: Not made up yet. Said: \"I kept a chair for Kit at the funeral")
+  expect game.enter("notes").contains("On its way, to land at 18:09: \"I miss it")
+  expect not game.enter("wait until 18:09; notes").contains("On its way")
+}
+
+test "the notes keep every sign of a habit that you've heard, under the right name" {
+  var game = Session(5)
+  _ = game.enter("go bunk; unpack; go store; unpack; go cupola; unpack; wait until 21:59")
+  notes = game.enter("notes")
+  ending = between(game.enter("sleep"), "AS THEY HEARD IT", "AFTERWARDS")
+  for (heading, next, sign) in [
+    ("MUM Now", "DAVY Now", " (Mum tips a trug"),
+    ("DAVY Now", "AUNT ROS Now", " (Bishop the dog drops"),
+    ("AUNT ROS Now", "[It's", " (Aunt Ros puts the kettle"),
+  ] {
+    times = ending.split_text(sign).list()[..3].map(before => copy before.last_bytes(5))
+    expect between(notes, heading, next).trim().ends_with("Began: {times.join(", ")}")
+  }
+}
+
+test "the notes and recall agree on the minute when words land" {
+  var game = Session(1)
+  expect game.enter("say keep; wait until 17:39; notes").contains("On its way, to land at 17:40")
+  expect game.enter("recall").contains("342 million kilometres away")
+  expect not game.enter("wait 1; notes").contains("On its way")
+  expect game.enter("recall").contains("They've heard it.")
+}
+
+test "reading your notes prints just what notes does, and takes no time" {
+  var game = Session(1)
+  expect game.enter("read notes") == Session(1).enter("notes")
+  expect game.now() == 20
+}
+
+test "so does every way of looking at them, in every room" {
+  var game = Session(1)
+  _ = game.enter("go bunk; unpack; say tin; go {each(Room.all).name}")
+  notes = game.enter("notes")
+  for verb in ["read", "look at", "look", "l", "examine", "x", "open"] {
+    for noun in ["notes", "my notes", "the NOTES."] {
+      expect (verb, noun, game.enter("{verb} {noun}")) == (verb, noun, notes)
+    }
+  }
+}
 
 const not_yet = "Not made up yet."
 const too_late = "Past mending tonight."
