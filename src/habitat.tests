@@ -61,3 +61,9 @@ test "the jobs among the beans come round again, and the epilogue notices a lot 
 
   expect game.enter("sleep").contains(outcome)
 }
+
+test "the airlock isn't a parcel, so opening it is only a look" {
+  var game = Session(1)
+  expect game.enter("go store; open airlock").contains("careful not to slam")
+  expect game.now() == 23
+}

@@ -24,3 +24,9 @@ test "however a number is put, it's a wait of that length up to 300, and is refu
     }
   }
 }
+
+test "'sleep until 19:00' doesn't throw the evening away" {
+  var game = Session(1)
+  expect not game.enter("sleep until 19:00").contains("THE END")
+  expect game.enter("go store").contains("[It's 17:23.")
+}
