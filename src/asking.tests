@@ -1,6 +1,6 @@
 // Asking what would make it all right, and the wishes that come back.
 import ./habitat { Room }
-import ./playing { Session, between, landmarks, the_apology }
+import ./playing { Session, between, landmarks, stopwatch_found, the_apology }
 import ./story/wishing { wish_line }
 import ./wishes { Wish }
 import ./words { plain_words }
@@ -29,7 +29,7 @@ test "each question goes three times, and on the mustard it's about the mustard"
   expect not names_a_wish(game.enter("sleep"))
 }
 
-test "any of a relative's names will do" {
+test "ask takes any of a relative's names" {
   (name, title) = each(
     ("mum", "Mum"),
     ("JEAN", "Mum"),
@@ -46,7 +46,7 @@ test "any of a relative's names will do" {
     .starts_with("You say: \"{title}, what would make it all right?\" (It will land at 17:40.)")
 }
 
-test "any other ask sends nothing, and lists the three" {
+test "an ask with anything but one relative's name sends nothing, and lists the three questions" {
   rest = each("", "pip", "mum about the house", "aunt", "aunt mum", "mum to davy", "mum, davy", "2")
   page = Session(1).enter("ask {rest}")
   expect not page.contains("You say") and page.contains("[It's 17:20.")
@@ -63,7 +63,7 @@ test "a question that's typed out shares its tries with ask, and both lists coun
 
 test "in somebody else's quiet moment, a question is about that, even if they're at peace" {
   apology = each("wait 1", "say stopwatch")
-  page = Session(1).enter("go store; unpack; unpack; wait until 18:32; {apology}; ask mum; wait 40")
+  page = Session(1).enter("{stopwatch_found}; wait until 18:32; {apology}; ask mum; wait 40")
 
   expect page.contains("Kit: Mum, what would make it all right? 18:53 Davy: A dry towel")
 }
@@ -86,9 +86,8 @@ test "a question a minute behind the apology gets the wish, which takes twenty m
 
 test "a question ahead of the apology gets no wish, until it's asked again" {
   var game = Session(1)
-  page = game.enter(
-    "go store; unpack; unpack; wait until 18:32; ask davy; say stopwatch; wait until 19:30"
-  )
+  page =
+    game.enter("{stopwatch_found}; wait until 18:32; ask davy; say stopwatch; wait until 19:30")
 
   expect page.contains("18:52 Davy: Nice of you to ask. There's something to put right first")
   expect page.contains("18:53 Davy: You hang on to it for me.") and not names_a_wish(page)

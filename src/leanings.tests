@@ -44,7 +44,7 @@ const refusing: List<Text> = [
   "Sorry, we can’t @",
 ]
 
-test "a plain request is a wish for it, and a plain refusal is a wish for the opposite" {
+test "a plain request to keep or sell leans that way, and a plain refusal leans the other" {
   request = each_request()
   for frame in asking {
     expect (frame, request.heard_in(frame)) == (frame, some(request.asks))
@@ -83,7 +83,7 @@ const roundabout_requests: List<Text> = [
   "I never said we shouldn't @",
 ]
 
-test "however it's put, a wish is never taken for its opposite" {
+test "a roundabout request to keep or sell is never taken for its opposite" {
   request = each_request()
   for frame in roundabout_refusals {
     expect (frame, request.heard_in(frame)) != (frame, some(request.asks))
@@ -94,13 +94,13 @@ test "however it's put, a wish is never taken for its opposite" {
   }
 }
 
-test "words that ask for both are taken for neither" {
+test "words that ask both to keep and to sell are taken for neither" {
   (first, second) = each(("keep it", "sell it"), ("let it go", "don't let it go"))
   expect Words.own(each("{first}. {second}", "{second}, or {first}")).gist() is none
 }
 
 // English has more ways to refuse than could be listed, and any strange word might be one.
-test "a request with an unknown word beside it is taken for no wish" (number: u32) {
+test "a request to keep or sell with an unknown word beside it has no leaning" (number: u32) {
   request = each_request()
   strange = "un{number}"
   for frame in ["{strange} @", "I {strange} want to @", "@ {strange}", "Never @ {strange}"] {
@@ -108,7 +108,7 @@ test "a request with an unknown word beside it is taken for no wish" (number: u3
   }
 }
 
-test "however it's put, a wish in your own words casts no vote, and nobody says that it has" {
+test "however it's put, a request in your own words casts no vote, and nobody says that it has" {
   request = each_request()
   var kitchen = Kitchen(Evening(1))
   for frame in asking + refusing + roundabout_refusals + roundabout_requests {

@@ -43,7 +43,7 @@ test "reading your notes prints just what notes does, and takes no time" {
   expect game.now() == 20
 }
 
-test "so does every way of looking at them, in every room" {
+test "every way of looking at your notes, in every room, prints just what notes does" {
   var game = Session(1)
   _ = game.enter("go bunk; unpack; say tin; go {each(Room.all).name}")
   notes = game.enter("notes")
@@ -65,12 +65,12 @@ fn lines_after(commands: Str) -> List<Text> {
 
 fn only_davy(line: Str) -> List<Text> { [not_yet, line, not_yet] }
 
-test "the line is there from the start, with no card, and reading it takes no time" {
+test "the Now line is there from the start, with no card, and reading it takes no time" {
   expect lines_after("look") == [not_yet, not_yet, not_yet]
   expect Session(1).enter("notes").contains("[It's 17:20.")
 }
 
-test "it gives the minute when a quarrel was mended, and the rest of the notes follow" {
+test "the Now line gives the minute when a quarrel was mended, and the rest of the notes follow" {
   expect lines_after("{the_apology}; wait until 19:30") == only_davy("Made up at 18:52.")
 
   davys =
@@ -80,25 +80,25 @@ test "it gives the minute when a quarrel was mended, and the rest of the notes f
     .starts_with("Wish: \"Pip getting")
 }
 
-test "a second apology doesn't move it" {
+test "a second apology doesn't move the Now line's time" {
   expect lines_after(
     "{the_apology}; wait until 19:30; wait until 19:51; say stopwatch; wait until 20:40"
   ) == only_davy("Made up at 18:52.")
 }
 
-test "it's the minute of the apology, and not of the question or the quiet moment" {
+test "the Now line gives the minute of the apology, and not of the question or the quiet moment" {
   expect lines_after(
     "{stopwatch_found}; wait until 18:32; ask davy; say stopwatch; wait until 19:30"
   ) == only_davy("Made up at 18:53.")
 }
 
-test "it adds the minute when they came round, which a second promise doesn't move" {
+test "the Now line adds the minute when they came round, which a second promise doesn't move" {
   expect lines_after(
     "{davys_promise_found}; wait until 19:51; say eyepiece; say eyepiece; wait until 20:40"
   ) == only_davy("Made up at 18:52, and came round at 20:11.")
 }
 
-test "a promise counts in talk about the house too, but not on the marrow" {
+test "the Now line counts a promise in talk about the house, but not one on the marrow" {
   expect lines_after("{davys_promise_found}; wait until 20:01; say eyepiece; wait until 20:41")
     == only_davy("Made up at 18:52, and came round at 20:21.")
   expect lines_after("{davys_promise_found}; wait until 19:35; say eyepiece; wait until 20:40")
@@ -110,7 +110,7 @@ test "an apology that the kettle drowns makes nothing up" {
     == [not_yet, not_yet, not_yet]
 }
 
-test "the line changes in the minute that the news reaches Mars, and no sooner" {
+test "the Now line changes in the minute that the news reaches Mars, and no sooner" {
   expect lines_after("{the_apology}; wait until 19:11") == only_davy(not_yet)
   expect lines_after("{the_apology}; wait until 19:12") == only_davy("Made up at 18:52.")
 
@@ -132,7 +132,7 @@ test "a quarrel is past mending when the saying that answers it has been wasted 
   expect lines_after("{stopwatch_found}; {said}; wait until 18:30") == only_davy(line)
 }
 
-test "tries that the kettle drowns are wasted too" {
+test "a quarrel is past mending when the kettle has drowned all three tries" {
   expect lines_after("tend; tend; tend; wait until 18:03; say label; say label; say label; wait 40")
     == [not_yet, not_yet, too_late]
 }
@@ -144,7 +144,7 @@ test "a last try that mends the quarrel is never called past mending, even on it
   expect lines_after("{sent}; wait until 19:30") == only_davy("Made up at 18:52.")
 }
 
-test "nor do the notes give away that a last try will miss, until it's heard to" {
+test "the notes don't give away that a last try will miss, until it's heard to" {
   sent = "{stopwatch_found}; say stopwatch; say stopwatch; wait until 18:31; say stopwatch"
   expect lines_after(sent) == only_davy(not_yet)
   expect lines_after("{sent}; wait until 19:10") == only_davy(not_yet)
@@ -157,7 +157,7 @@ test "a quarrel is past mending when the last quiet moment is over" {
 }
 
 // Davy's last quiet moment is from 21:20 until 21:30.
-test "it's over when you hear it end, and an apology in its last minute still counts" {
+test "the notes wait to hear the last quiet moment end, and count an apology in its last minute" {
   expect lines_after("wait until 21:49")[1] == not_yet
   expect lines_after("wait until 21:50")[1] == too_late
 

@@ -223,7 +223,7 @@ test "however you play, the pages show each line on time, and the ending agrees 
 }
 
 // Generated plays are short, and the kitchen is silent in most minutes.
-test "so they do if you speak and give one other command, by turns, all evening" {
+test "the pages show each line on time if you speak and give one other command, by turns, all evening" {
   other = each(Move.all.filter(move => move is not :wait_for_a_time))
   var typed: List<Text> = ["go bunk", "unpack"]
   for _ in 0..280 { typed.append(["say keep", other.typed]) }

@@ -120,7 +120,7 @@ test "a player who reads the clues makes peace on every evening, with no word wa
   }
 }
 
-test "so does one who lets the first hundred minutes go by" {
+test "a player who lets the first hundred minutes go by still makes peace on every evening" {
   set_time_limit(300s)
   for number in 1..=evening.count {
     expect (number, play_attentively(number, "wait 100"))
@@ -237,7 +237,7 @@ fn play_second_act(number: evening.Number) -> Text {
   Page { paragraphs: player.seen.last_items(4) }.text()
 }
 
-test "one who unpacks everything, and searches a wrong room for each wish, brings all three round" {
+test "a player who unpacks everything, and searches a wrong room for each wish, brings all three round" {
   set_time_limit(300s)
   for number in 1..=evening.count {
     ending = play_second_act(number)

@@ -22,7 +22,7 @@ test "a promise brings Davy round in his quiet moment, or in talk about the hous
       + "You made up with 1 of the 3."
 }
 
-test "it doesn't on a trifle, or while he's out, or from half past nine" {
+test "a promise doesn't bring Davy round on a trifle, or while he's out, or from half past nine" {
   var game = Session(1)
   _ = game.enter(davys_promise_found)
   for sent in ["19:35", "20:50", "21:10"] { _ = game.enter("wait until {sent}; say eyepiece") }
@@ -36,7 +36,7 @@ test "it doesn't on a trifle, or while he's out, or from half past nine" {
   expect not between(ending, "AFTERWARDS", "THE END").contains("promise")
 }
 
-test "a promise that missed him isn't taken for a repeat when he's back" {
+test "a promise that missed Davy isn't taken for a repeat when he's back" {
   ending = Session(1).enter(
     "{davys_promise_found}; wait until 20:58; say eyepiece; say eyepiece; say eyepiece; sleep"
   )

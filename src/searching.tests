@@ -1,6 +1,6 @@
 // Searching for what has been wished for, and the promises that it gives.
 import ./habitat { Room }
-import ./playing { Session, between, davys_promise_found, the_apology }
+import ./playing { Session, between, davys_promise_found, stopwatch_found, the_apology }
 import ./wishes { Wish }
 import ./words { Saying, wording }
 
@@ -11,7 +11,7 @@ test "search is refused, and takes no time, until a wish has reached you" {
   (before, now) = each(
     ("look", "17:20"),
     ("{the_apology}; go cupola; wait until 19:12", "19:12"),
-    ("go store; unpack; unpack; wait until 18:32; ask davy; say stopwatch; wait 56", "19:30"),
+    ("{stopwatch_found}; wait until 18:32; ask davy; say stopwatch; wait 56", "19:30"),
   )
 
   expect Session(1).enter("{before}; search").contains("{refused} [It's {now}.")
@@ -67,7 +67,7 @@ test "a room that's been searched has no more to give, and its parcel is as it w
   expect game.enter("unpack").contains("a card in Dad's handwriting")
 }
 
-test "naming a room doesn't spend six minutes on another" {
+test "a search that names another room doesn't spend six minutes on this one" {
   expect Session(1)
     .enter("{the_apology}; wait until 19:13; search the cupola")
     .ends_with(
@@ -75,7 +75,7 @@ test "naming a room doesn't spend six minutes on another" {
     )
 }
 
-test "nor does it with more words after the room" {
+test "a search that names another room is refused, even with more words after the name" {
   typed = each("search the cupola for the eyepiece", "search cupola ladder")
   expect Session(1)
     .enter("{the_apology}; wait until 19:13; {typed}")

@@ -177,7 +177,7 @@ test "any character that isn't listed makes a vote your own words, with the noti
   expect_vote_only_if_listed(char, name, vote)
 }
 
-test "so does each unlisted character of Latin-1, and of Unicode's general punctuation" {
+test "each unlisted character of Latin-1 or of general punctuation makes a vote your own words" {
   (name, vote) = each_way_to_vote()
   first = each(0, 0x2000)
   for code in first..first + 256 {

@@ -13,7 +13,7 @@ test "a wait until a time, or of 300 minutes, goes ahead" {
 }
 
 // These numbers include each time of the evening with its colon left out, from 520 to 2200.
-test "however a number is put, it's a wait of that length up to 300, and is refused beyond" {
+test "however a wait's minutes are put, up to 300 go ahead, and more are refused" {
   frame = each("wait @", "wait 0@", "z @", "wait for @", "wait @ min", "WAIT FOR @ MINUTES")
   for number in 1..=2400 {
     parsed = command.parse(frame.replace("@", "{number}"))
