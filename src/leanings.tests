@@ -2,8 +2,29 @@
 // from what they mean, by putting a request in the place of the @ in a frame.
 import ./evening { Evening }
 import ./kitchen { Kitchen }
-import ./playing { Session, expect_no_vote_from, no_vote_notice }
+import ./notice
+import ./playing { Session }
 import ./words { Gist, Words }
+
+test "a plain request has a leaning, an unclear one only brings the notice, and others do neither" {
+  cases: List<(Text, Leaning?, Bool)> = [
+    ("No selling!", :keep, true),
+    ("The house stays", :keep, true),
+    ("Don't sell, keep it", :keep, true),
+    ("We're not keeping it", :let_go, true),
+    ("So sell up, Mum", :let_go, true),
+    ("Bin the mustard", :let_go, true),
+    ("Keep safe, everyone", none, true),
+    ("no keep it", none, true),
+    ("I'm for selling", none, true),
+    ("Please don't. Never mind", none, false),
+    ("Is it raining?", none, false),
+  ]
+
+  (text, leaning, brings_notice) = each(cases)
+  expect leaning_in(text) == leaning
+  expect notice.sounds_like_a_vote(text) == brings_notice
+}
 
 data Request { text: Text, asks: Gist, opposite: Gist }
 
@@ -133,42 +154,4 @@ test "Mum doesn't agree that it was Dad's when you haven't said so" {
   page = Session(1).enter("say Keep the old house; wait 40")
   expect page.contains("Kit: Keep the old house") and not page.contains("It was!")
   expect page.contains("The mustard is lifted onto the mantelpiece")
-}
-
-test "you're told at once that words about keeping or selling won't count" {
-  (remark, is_warned) = each(
-    ("Why not sell it?", true),
-    ("Sell it and split the money", true),
-    ("Sell the old house", true),
-    ("Let it, please, go", true),
-    ("Let me think about it. I have to go", false),
-    ("Sell the house", false),
-    ("I love you all", false),
-    ("Let's go and find the housekeeper", false),
-    ("keep", false),
-  )
-
-  expect Session(1).enter("say {remark}").contains("won't count as a vote") == is_warned
-}
-
-test "any form of the words keep, sell or let go gets the notice" {
-  expect_no_vote_from(
-    each(
-      "I want it sold",
-      "It should be kept",
-      "Mum keeps the house",
-      "Nobody sells that house",
-      "It's not for sale",
-      "I'm for letting it go",
-    )
-  )
-}
-
-test "on another subject, your own keep gets the notice, and can still be a happy accident" {
-  var game = Session(1)
-  expect game.enter("say Keep the mustard").contains(no_vote_notice)
-  expect game.enter("wait 40").contains(
-    "17:40 Mum: Keep the mustard? Well, if it means that much to you, love. "
-      + "17:40 (The mustard is lifted onto the mantelpiece"
-  )
 }

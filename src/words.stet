@@ -2,6 +2,7 @@
 import unicode
 import ./family { Grievance, Relative }
 import ./leanings
+import ./notice
 
 // All that survives of Kit's meaning when the words land on the wrong subject.
 pub type Gist = keep | let_go | sorry | thanks | yours | love | question | promise
@@ -94,7 +95,7 @@ pub fn Words.gist(self) -> Gist? {
 
 // Whether these are words of Kit's own about keeping or selling, which never count as a vote.
 pub fn Words.sounds_like_a_vote(self) -> Bool {
-  self is :own(text) and leanings.speaks_of_keeping_or_selling(text)
+  self is :own(text) and notice.sounds_like_a_vote(text)
 }
 
 // The text's words in lower case, with no punctuation, so that "Don't!" becomes "dont".
@@ -132,9 +133,9 @@ pub fn is_negation(word: Str) -> Bool {
 // A plain request to keep or sell outweighs any feelings that come with it.
 fn guess_gist(text: Str) -> Gist? {
   match leanings.leaning_in(text) {
-    some(:plain(:keep)) => :keep
-    some(:plain(:sell)) => :let_go
-    some(:unclear) | none => first_feeling(text)
+    some(:keep) => :keep
+    some(:let_go) => :let_go
+    none => first_feeling(text)
   }
 }
 
