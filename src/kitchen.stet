@@ -1,5 +1,5 @@
 // The kitchen on Earth, which lives through the evening a minute at a time.
-import ./evening { Evening, Scene, Subject, Trifle }
+import ./evening { Evening, HouseTalk, Scene, Subject, Trifle }
 import ./family { Relative, Vote }
 import ./lines { Line }
 import ./story/habits
@@ -252,76 +252,65 @@ fn Kitchen.script(self, scene: Scene) -> List<Line> {
   }
 }
 
+// Each kind of subject has one function, which gives every reply that's made on it.
 fn Kitchen.hear(edit self, minute: Size, said: Words) -> Arrival {
   if @tonight.is_whistling(minute) {
     return Arrival { words: said, heard_as: drowned(said.text()), reply: [replies.on_whistle()] }
   }
 
-  subject = @tonight.scene_at(minute)?.subject
-  wish = @wish_asked_for(subject, said)
-  (mended_before, granted_before) = (@mended.size, @granted.size)
-  reply: List<Line> = match subject {
-    _ if wish is some(named) => [wishing.wish_line(named)]
-    some(present) => @reply_to_promise(present, minute, said) else @reply(present, said)
-    none => [replies.in_the_dark()]
+  scene = @tonight.scene_at(minute) else return with_reply(said, [replies.in_the_dark()])
+  match scene.subject {
+    :house(topic) => @hear_on_house(topic, minute, said)
+    :trifle(trifle) => with_reply(said, @reply_on_trifle(trifle, said))
+    :quiet(relative, _) => @hear_in_quiet(relative, said)
   }
-
-  (mends, grants) = (@mended.get(mended_before), @granted.get(granted_before))
-  Arrival { words: said, heard_as: said.text(), reply, wish, mends, grants }
-}
-
-fn Kitchen.wish_asked_for(self, subject: Subject?, said: Words) -> Wish? {
-  some(:quiet(relative, _)) = subject else return none
-  if said != :saying(question_for(relative)) or not @mended.has(relative) { return none }
-  @tonight.wish_of(relative)
-}
-
-// This is none if the words are only a remark on the subject, as a badly aimed promise is.
-fn Kitchen.reply_to_promise(edit self, subject: Subject, minute: Size, said: Words) -> List<Line>? {
-  wish = try wishes.promised_by(said)
-  match subject {
-    :house(_) if minute >= evening.vote_starts => return [wishing.too_late()]
-    :house(_) => if wish.holder is :davy and @tonight.is_davy_out(minute) { return none }
-    :quiet(relative, _) => if relative != wish.holder { return none }
-    :trifle(_) => return none
-  }
-
-  if @granted.has(wish) { return [peace.reassurance(wish.holder)] }
-  @granted.push(wish)
-  wishing.coming_round(wish)
 }
 
 // Only the last word gets past the kettle.
 fn drowned(text: Str) -> Text { "...eeeeeeEEEEEE... {text.words().last() else ""}" }
 
-fn Kitchen.reply(edit self, subject: Subject, said: Words) -> List<Line> {
-  if subject is :house(_) and said.sounds_like_a_vote() { return [replies.on_doubtful_vote()] }
-  answer = (subject, said.gist())
-  is_repeat = @answered.has(answer)
-  @answered.push_unique(answer)
-  match subject {
-    :house(_) => @reply_on_house(said, is_repeat)
-    :trifle(trifle) => @reply_on_trifle(trifle, said, is_repeat)
-    :quiet(relative, _) => @reply_in_quiet(relative, said)
-  }
+fn with_reply(said: Words, take reply: List<Line>) -> Arrival {
+  Arrival { words: said, heard_as: said.text(), reply }
 }
 
-fn Kitchen.reply_in_quiet(edit self, relative: Relative, said: Words) -> List<Line> {
-  if said == :saying(question_for(relative)) { return [wishing.not_yet(relative)] }
-  if said.gist() == :question { return [replies.in_quiet(relative, :question)] }
-  if @mended.has(relative) { return [peace.reassurance(relative)] }
+fn Kitchen.hear_in_quiet(edit self, relative: Relative, said: Words) -> Arrival {
+  is_mended = @mended.has(relative)
+  if said == :saying(question_for(relative)) {
+    if not is_mended { return with_reply(said, [wishing.not_yet(relative)]) }
+    wish = @tonight.wish_of(relative)
+    return Arrival { ..with_reply(said, [wishing.wish_line(wish)]), wish }
+  }
+
+  if wishes.promised_by(said) is some(wish) and wish.holder == relative {
+    return @accept_promise(wish, said)
+  }
+
   grievance = @tonight.grievance_of(relative)
-  if said is :saying(saying) and saying.answers == grievance {
+  if not is_mended and said is :saying(saying) and saying.answers == grievance {
     @mended.push(relative)
-    return peace.mending(grievance)
+    return Arrival { ..with_reply(said, peace.mending(grievance)), mends: relative }
   }
 
-  [replies.in_quiet(relative, said.gist())]
+  gist = said.gist()
+  if is_mended and gist != :question { return with_reply(said, [peace.reassurance(relative)]) }
+  with_reply(said, [replies.in_quiet(relative, gist)])
 }
 
-fn Kitchen.reply_on_house(edit self, said: Words, is_repeat: Bool) -> List<Line> {
-  var reply: List<Line> = match said.gist() {
-    _ if is_repeat => [replies.on_repetition("house")]
+fn Kitchen.hear_on_house(edit self, topic: HouseTalk, minute: Size, said: Words) -> Arrival {
+  // A promise to Davy while he's out goes on, as a remark about the house.
+  if wishes.promised_by(said) is some(wish) {
+    if minute >= evening.vote_starts { return with_reply(said, [wishing.too_late()]) }
+    is_holder_out = wish.holder is :davy and @tonight.is_davy_out(minute)
+    if not is_holder_out { return @accept_promise(wish, said) }
+  }
+
+  // These words aren't remembered, or a real vote would be taken for a repeat of them.
+  if said.sounds_like_a_vote() { return with_reply(said, [replies.on_doubtful_vote()]) }
+
+  understood = said.gist()
+  is_new = @remember(:house(topic), understood)
+  var reply: List<Line> = match understood {
+    _ if not is_new => [replies.on_repetition("house")]
     some(gist) => [replies.on_house(gist)]
     none => [replies.on_something_unclear("house")]
   }
@@ -331,7 +320,7 @@ fn Kitchen.reply_on_house(edit self, said: Words, is_repeat: Bool) -> List<Line>
     reply.push(peace.tally(vote))
   }
 
-  reply
+  with_reply(said, reply)
 }
 
 table as_vote(said: Words) -> Vote? {
@@ -340,9 +329,11 @@ table as_vote(said: Words) -> Vote? {
   _              => none
 }
 
-fn Kitchen.reply_on_trifle(edit self, trifle: Trifle, said: Words, is_repeat: Bool) -> List<Line> {
-  if is_repeat { return [replies.on_repetition(trifle.name)] }
-  gist = said.gist() else return [replies.on_something_unclear(trifle.name)]
+fn Kitchen.reply_on_trifle(edit self, trifle: Trifle, said: Words) -> List<Line> {
+  understood = said.gist()
+  is_new = @remember(:trifle(trifle), understood)
+  if not is_new { return [replies.on_repetition(trifle.name)] }
+  gist = understood else return [replies.on_something_unclear(trifle.name)]
   line = match said {
     :saying(_) => replies.on_trifle(trifle, gist)
     :own(_) => replies.on_trifle_in_own_words(trifle, gist)
@@ -351,4 +342,18 @@ fn Kitchen.reply_on_trifle(edit self, trifle: Trifle, said: Words, is_repeat: Bo
   if gist != replies.happy_gist(trifle) { return [line] }
   @happy_accidents.push(trifle)
   [line, replies.happy_turn(trifle)]
+}
+
+// The promise has landed at a moment when it counts.
+fn Kitchen.accept_promise(edit self, wish: Wish, said: Words) -> Arrival {
+  if @granted.has(wish) { return with_reply(said, [peace.reassurance(wish.holder)]) }
+  @granted.push(wish)
+  Arrival { ..with_reply(said, wishing.coming_round(wish)), grants: wish }
+}
+
+// Returns false if the family has already heard the like, on this subject.
+fn Kitchen.remember(edit self, subject: Subject, gist: Gist?) -> Bool {
+  if @answered.has((subject, gist)) { return false }
+  @answered.push((subject, gist))
+  true
 }
