@@ -17,14 +17,9 @@ pub fn is_wordless(typed: Str) -> Bool {
 
 // Anything that isn't a saying goes as it stands.
 pub fn understand(typed: Str) -> Words {
-  // A remark is a vote only if it says that and nothing else.
+  // A remark is a vote only if it says that and nothing else. So a question is never one, and nor
+  // is a sell that ends in a name, which may be a buyer's.
   claim if result is :saying(vote) and vote is :keep | :sell { says_only(typed, vote) }
-
-  // A question is never a vote.
-  claim if typed.chars.has('?') { result is not :saying(:keep | :sell) }
-
-  // Nor does a remark sell the house if it may name a buyer.
-  claim if ends_in_a_listener(typed) { result is not :saying(:sell) }
 
   if vote_in(typed) is some(vote) { return :saying(vote) }
   match saying_in(typed) {
@@ -34,6 +29,8 @@ pub fn understand(typed: Str) -> Words {
   }
 }
 
+// The closed rule in README.md's limits. It spells out its own marks and names, to check the
+// code's.
 spec fn says_only(typed: Str, vote: Saying) -> Bool {
   terms = words_but_the(typed)
   marks = ['.', ',', ';', ':', '!', '-', '\'', '"', '‘', '’', '“', '”']
@@ -55,10 +52,6 @@ spec fn is_name_of(vote: Saying, terms: [Text]) -> Bool {
     or (vote is :keep and terms is ["keep", "it", "it", "was", "dads"])
     or (vote is :sell and terms is ["sell"] | ["sell", "it" | "house"] | ["let", "it", "go"])
     or (vote is :sell and terms is ["let", "it", "go", "its", "done", "its", "job"])
-}
-
-spec fn ends_in_a_listener(text: Str) -> Bool {
-  words_but_the(text) is [.., name] and (is_listener(name) or name == "aunt")
 }
 
 // A vote decides the house, so it's read more strictly than any other saying.
