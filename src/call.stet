@@ -115,27 +115,39 @@ pub fn Call.pass_minute(edit self, spoken: Words?) {
   @said.push(spoken)
 }
 
+// How many of the kitchen's minutes have reached Mars by the minute `now`. They're numbered from 0,
+// and the one that's exactly twenty minutes old is among them, which is why this adds one.
+pub spec fn minutes_heard(now: Int) -> Int { max(now - 20 + 1, 0) }
+
+// The kitchen's minutes that have reached Mars, from five o'clock on. Until the call ends, all news
+// of the kitchen comes through here.
+pub fn Call.heard_so_far(self) -> [Beat] {
+  claim result == @beats[..minutes_heard(@said.size)]
+
+  @beats[..max(@now() - delay + 1, 0)]
+}
+
 // What happened in this minute in the kitchen, or none if the news hasn't reached Mars.
 pub fn Call.heard(self, minute: Size) -> Beat? {
   claim result == if minute + 20 <= @said.size { some(@beats[minute]) } else { none }
 
-  if minute + delay <= @now() { @beats[minute] } else { none }
+  @heard_so_far().get(minute)
 }
 
 // The wishes that have reached Mars, in order, and as often as each was named.
 pub fn Call.wishes_heard(self) -> List<Wish> {
   claim every wish: Wish {
-    result.has(wish) == any minute in 0..@said.size - 19 { @beats[minute].wish() == wish }
+    result.has(wish) == any minute in 0..minutes_heard(@said.size) { @beats[minute].wish() == wish }
   }
 
-  @beats[..max(@now() - delay + 1, 0)].filter_map(beat => beat.wish())
+  @heard_so_far().filter_map(beat => beat.wish())
 }
 
 // Where Kit stands with this relative, going only by what has reached Mars.
 pub fn Call.standing_with(self, relative: Relative) -> Standing {
-  claim result == standing.of(@kitchen.tonight, relative, @beats[..max(@said.size - 19, 0)])
+  claim result == standing.of(@kitchen.tonight, relative, @beats[..minutes_heard(@said.size)])
 
-  standing.of(@kitchen.tonight, relative, @beats[..max(@now() - delay + 1, 0)])
+  standing.of(@kitchen.tonight, relative, @heard_so_far())
 }
 
 // The whole evening, once there's nothing left to hide.
@@ -174,7 +186,10 @@ pub fn words_in_flight_change_nothing(
   other_says: Words?,
 ) -> ProofOnly<Bool> {
   proved require identical(one.kitchen, other.kitchen) and one.said.size == other.said.size
-  proved require every minute in 0..one.said.size - 19 { one.said[minute] == other.said[minute] }
+  proved require every minute in 0..minutes_heard(one.said.size) {
+    one.said[minute] == other.said[minute]
+  }
+
   claim result
 
   var first = one, second = other

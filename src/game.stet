@@ -1,5 +1,5 @@
 // One evening from Kit's side: each command, what it costs in minutes, and what's heard meanwhile.
-import ./call { Call, Record, call_ends }
+import ./call { Call, Record, call_ends, minutes_heard }
 import ./command { Command }
 import ./evening { Evening }
 import ./family { Relative }
@@ -209,7 +209,7 @@ spec fn is_silent_since(before: Call, after: Call) -> Bool {
 }
 
 spec fn shows_news(page: [Paragraph], call: Call, since: Int) -> Bool {
-  every minute in max(since - 19, 0)..call.said.size - 19 {
+  every minute in minutes_heard(since)..minutes_heard(call.said.size) {
     call.heard(minute) is some(beat) and transcript.shows(page, minute, beat)
   }
 }

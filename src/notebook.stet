@@ -13,7 +13,7 @@ import ./story/wishing
 import ./words { wording }
 
 pub fn add(edit page: Page, call: Call, home: Habitat) {
-  heard = heard_so_far(call)
+  heard = talk_heard(call)
   for relative in Relative.all {
     page.gap()
     page.add("", relative.title.upper_ascii())
@@ -59,10 +59,10 @@ fn describe(where_you_stand: Standing) -> Text {
   }
 }
 
-fn heard_so_far(call: Call) -> List<(Size, Line)> {
+// The family's own talk that has reached Mars, as each line with its minute.
+fn talk_heard(call: Call) -> List<(Size, Line)> {
   var heard = List<(Size, Line)>()
-  for minute in 0..call.now() {
-    beat = call.heard(minute) else break
+  for minute, beat in call.heard_so_far() {
     for line in beat.talk { heard.push((minute, line)) }
   }
 
