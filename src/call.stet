@@ -54,7 +54,7 @@ spec fn remembers(kitchen: Kitchen, beats: [Beat]) -> Bool {
       kitchen.mended.has(relative) == was_answered(kitchen.tonight, relative, beats)
     }
     and every wish: Wish {
-      kitchen.granted.has(wish) == was_promised(kitchen.tonight, wish, beats)
+      kitchen.brought_round_for.has(wish) == was_promised(kitchen.tonight, wish, beats)
     }
 }
 
@@ -89,7 +89,7 @@ pub spec fn is_marked_truly(tonight: Evening, beats: [Beat]) -> Bool {
           and not was_answered(tonight, relative, beats[..minute]))
     }
       and every wish: Wish {
-        (beat.grants() == wish)
+        (beat.brings_round_for() == wish)
           == (is_well_promised(tonight, wish, minute, beat.words())
             and not was_promised(tonight, wish, beats[..minute]))
       }

@@ -13,8 +13,9 @@ import ./words { Gist, Words, question_for }
 pub type Kitchen {
   pub readonly tonight: Evening,
   pub readonly mended: List<Relative> = [],
-  pub readonly granted: List<Wish> = [],  // The wishes whose promises have brought somebody round.
-  pub readonly vote: Vote? = none,        // The last keep or sell that Kit said about the house.
+  // The wishes whose promises have brought somebody round.
+  pub readonly brought_round_for: List<Wish> = [],
+  pub readonly vote: Vote? = none,  // The last keep or sell that Kit said about the house.
   pub readonly happy_accidents: List<Trifle> = [],
   answered: List<(Subject, Gist?)> = [],  // The family doesn't make the same reply twice.
 }
@@ -27,9 +28,9 @@ pub data Arrival {
   words: Words,
   heard_as: Text,  // As much of the words as could be made out.
   reply: List<Line>,
-  wish: Wish? = none,       // The one that the reply names.
-  mends: Relative? = none,  // Whose quarrel the words mend. A repeat mends none.
-  grants: Wish? = none,     // Likewise, the wish whose holder they bring round.
+  wish: Wish? = none,              // The one that the reply names.
+  mends: Relative? = none,         // Whose quarrel the words mend. A repeat mends none.
+  brings_round_for: Wish? = none,  // Likewise, the wish whose holder they bring round.
 }
 
 pub fn Beat.words(self) -> Words? { @arrival?.words }
@@ -38,13 +39,13 @@ pub fn Beat.wish(self) -> Wish? { @arrival?.wish }
 
 pub fn Beat.mends(self) -> Relative? { @arrival?.mends }
 
-pub fn Beat.grants(self) -> Wish? { @arrival?.grants }
+pub fn Beat.brings_round_for(self) -> Wish? { @arrival?.brings_round_for }
 
 pub fn Kitchen.new(take tonight: Evening) -> Kitchen { Kitchen { tonight } }
 
 pub fn Kitchen.is_at_peace(self) -> Bool { Relative.all.all(relative => @mended.has(relative)) }
 
-pub fn Kitchen.come_round(self) -> List<Relative> { @granted.map(wish => wish.holder) }
+pub fn Kitchen.come_round(self) -> List<Relative> { @brought_round_for.map(wish => wish.holder) }
 
 // `arriving` is all that the kitchen ever learns of Mars.
 pub fn Kitchen.live(edit self, minute: Size, arriving: Words?) -> Beat {
@@ -67,17 +68,19 @@ pub fn Kitchen.live(edit self, minute: Size, arriving: Words?) -> Beat {
   // A promise at the right moment brings its relative round, nothing else does, and they stay
   // round.
   claim every wish: Wish {
-    @granted.has(wish)
-      == ((old @granted).has(wish) or is_well_promised(@tonight, wish, minute, arriving))
+    @brought_round_for.has(wish)
+      == ((old @brought_round_for).has(wish) or is_well_promised(@tonight, wish, minute, arriving))
   }
 
-  // The minute is marked if it's the one that mends a quarrel or grants a wish, and a repeat isn't.
+  // The minute is marked if it's the one that mends a quarrel or brings somebody round, and a
+  // repeat isn't.
   claim every relative: Relative {
     (result.mends() == relative) == (@mended.has(relative) and not (old @mended).has(relative))
   }
 
   claim every wish: Wish {
-    (result.grants() == wish) == (@granted.has(wish) and not (old @granted).has(wish))
+    (result.brings_round_for() == wish)
+      == (@brought_round_for.has(wish) and not (old @brought_round_for).has(wish))
   }
 
   // The house is never kept or sold on the strength of a remark about something else, or of a guess
@@ -185,7 +188,7 @@ spec fn is_reply_on(subject: Subject, minute: Int, before: Kitchen, arrival: Arr
   line = arrival.reply.first() else return false
   if wishes.promised_by(arrival.words) is some(wish)
       and is_well_promised(before.tonight, wish, minute, arrival.words) {
-    if before.granted.has(wish) { return line == peace.reassurance(wish.holder) }
+    if before.brought_round_for.has(wish) { return line == peace.reassurance(wish.holder) }
     return arrival.reply == wishing.coming_round(wish)
   }
 
@@ -346,9 +349,9 @@ fn Kitchen.reply_on_trifle(edit self, trifle: Trifle, said: Words) -> List<Line>
 
 // The promise has landed at a moment when it counts.
 fn Kitchen.accept_promise(edit self, wish: Wish, said: Words) -> Arrival {
-  if @granted.has(wish) { return with_reply(said, [peace.reassurance(wish.holder)]) }
-  @granted.push(wish)
-  Arrival { ..with_reply(said, wishing.coming_round(wish)), grants: wish }
+  if @brought_round_for.has(wish) { return with_reply(said, [peace.reassurance(wish.holder)]) }
+  @brought_round_for.push(wish)
+  Arrival { ..with_reply(said, wishing.coming_round(wish)), brings_round_for: wish }
 }
 
 // Returns false if the family has already heard the like, on this subject.

@@ -365,5 +365,5 @@ test "whoever has come round stays round, and isn't brought round twice" (
   expect kitchen.answer(122, :saying(wish.promise)).lower_ascii().starts_with(wish.holder.name)
   expect kitchen.answer(123, :saying(wish.promise)) == peace.reassurance(wish.holder).text()
   for (minute, said) in remarks { _ = kitchen.live(minute, said) }
-  expect kitchen.granted.count(granted => granted == wish) == 1
+  expect kitchen.brought_round_for.count(other => other == wish) == 1
 }

@@ -54,8 +54,8 @@ test "every way of looking at your notes, in every room, prints just what notes 
   }
 }
 
-const not_yet = "Not made up yet."
-const too_late = "Past mending tonight."
+const not_made_up = "Not made up yet."
+const past_mending = "Past mending tonight."
 
 // Reads the notes after these commands on evening 1, and returns the line directly under each name.
 fn lines_after(commands: Str) -> List<Text> {
@@ -63,10 +63,10 @@ fn lines_after(commands: Str) -> List<Text> {
   ["MUM", "DAVY", "AUNT ROS"].map(name => between(notes, "{name}\n  Now:    ", "\n"))
 }
 
-fn only_davy(line: Str) -> List<Text> { [not_yet, line, not_yet] }
+fn only_davy(line: Str) -> List<Text> { [not_made_up, line, not_made_up] }
 
 test "the Now line is there from the start, with no card, and reading it takes no time" {
-  expect lines_after("look") == [not_yet, not_yet, not_yet]
+  expect lines_after("look") == [not_made_up, not_made_up, not_made_up]
   expect Session(1).enter("notes").contains("[It's 17:20.")
 }
 
@@ -107,11 +107,11 @@ test "the Now line counts a promise in talk about the house, but not one on the 
 
 test "an apology that the kettle drowns makes nothing up" {
   expect lines_after("tend; tend; tend; wait until 18:04; say label; wait until 19:00")
-    == [not_yet, not_yet, not_yet]
+    == [not_made_up, not_made_up, not_made_up]
 }
 
 test "the Now line changes in the minute that the news reaches Mars, and no sooner" {
-  expect lines_after("{the_apology}; wait until 19:11") == only_davy(not_yet)
+  expect lines_after("{the_apology}; wait until 19:11") == only_davy(not_made_up)
   expect lines_after("{the_apology}; wait until 19:12") == only_davy("Made up at 18:52.")
 
   promised = "{davys_promise_found}; wait until 19:51; say eyepiece"
@@ -122,11 +122,11 @@ test "the Now line changes in the minute that the news reaches Mars, and no soon
 
 test "a quarrel is past mending when the saying that answers it has been wasted three times" {
   (said, line) = each(
-    ("say stopwatch; say stopwatch; say stopwatch", too_late),
-    ("say stopwatch; say stopwatch", not_yet),
-    ("say stubs; say stubs; say stubs", not_yet),
-    ("say stopwatch; say stubs; say stopwatch", not_yet),
-    ("ask davy; ask davy; ask davy", not_yet),
+    ("say stopwatch; say stopwatch; say stopwatch", past_mending),
+    ("say stopwatch; say stopwatch", not_made_up),
+    ("say stubs; say stubs; say stubs", not_made_up),
+    ("say stopwatch; say stubs; say stopwatch", not_made_up),
+    ("ask davy; ask davy; ask davy", not_made_up),
   )
 
   expect lines_after("{stopwatch_found}; {said}; wait until 18:30") == only_davy(line)
@@ -134,35 +134,36 @@ test "a quarrel is past mending when the saying that answers it has been wasted 
 
 test "a quarrel is past mending when the kettle has drowned all three tries" {
   expect lines_after("tend; tend; tend; wait until 18:03; say label; say label; say label; wait 40")
-    == [not_yet, not_yet, too_late]
+    == [not_made_up, not_made_up, past_mending]
 }
 
 test "a last try that mends the quarrel is never called past mending, even on its way" {
   sent = "{stopwatch_found}; say stopwatch; say stopwatch; wait until 18:32; say stopwatch"
-  expect lines_after("{sent}; wait {each(1..=38)}") == only_davy(not_yet)
-  expect lines_after(sent) == only_davy(not_yet)
+  expect lines_after("{sent}; wait {each(1..=38)}") == only_davy(not_made_up)
+  expect lines_after(sent) == only_davy(not_made_up)
   expect lines_after("{sent}; wait until 19:30") == only_davy("Made up at 18:52.")
 }
 
 test "the notes don't give away that a last try will miss, until it's heard to" {
   sent = "{stopwatch_found}; say stopwatch; say stopwatch; wait until 18:31; say stopwatch"
-  expect lines_after(sent) == only_davy(not_yet)
-  expect lines_after("{sent}; wait until 19:10") == only_davy(not_yet)
-  expect lines_after("{sent}; wait until 19:11") == only_davy(too_late)
+  expect lines_after(sent) == only_davy(not_made_up)
+  expect lines_after("{sent}; wait until 19:10") == only_davy(not_made_up)
+  expect lines_after("{sent}; wait until 19:11") == only_davy(past_mending)
 }
 
 test "a quarrel is past mending when the last quiet moment is over" {
-  expect lines_after("wait until 21:28") == [too_late, not_yet, too_late]
-  expect lines_after("wait until 21:28; wait until 21:55") == [too_late, too_late, too_late]
+  expect lines_after("wait until 21:28") == [past_mending, not_made_up, past_mending]
+  expect lines_after("wait until 21:28; wait until 21:55")
+    == [past_mending, past_mending, past_mending]
 }
 
 // Davy's last quiet moment is from 21:20 until 21:30.
 test "the notes wait to hear the last quiet moment end, and count an apology in its last minute" {
-  expect lines_after("wait until 21:49")[1] == not_yet
-  expect lines_after("wait until 21:50")[1] == too_late
+  expect lines_after("wait until 21:49")[1] == not_made_up
+  expect lines_after("wait until 21:50")[1] == past_mending
 
   sent = "{stopwatch_found}; wait until 21:09; say stopwatch"
-  expect lines_after("{sent}; wait until 21:48")[1] == not_yet
+  expect lines_after("{sent}; wait until 21:48")[1] == not_made_up
   expect lines_after("{sent}; wait until {each("21:49", "21:59")}")[1] == "Made up at 21:29."
 }
 

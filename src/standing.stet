@@ -26,9 +26,9 @@ pub fn of(tonight: Evening, relative: Relative, heard: [Beat]) -> Standing {
   }
 
   // The same goes for a promise, and coming round.
-  claim if result is :made_up(_) { not was_won_over(tonight, relative, heard) }
+  claim if result is :made_up(_) { not was_brought_round(tonight, relative, heard) }
   claim if result is :came_round(_, at) {
-    at < heard.size and not was_won_over(tonight, relative, heard[..at]) and any wish: Wish {
+    at < heard.size and not was_brought_round(tonight, relative, heard[..at]) and any wish: Wish {
       wish.holder == relative and is_well_promised(tonight, wish, at, heard[at].words())
     }
   }
@@ -41,13 +41,13 @@ pub fn of(tonight: Evening, relative: Relative, heard: [Beat]) -> Standing {
     return if has_no_chance_left(tonight, relative, heard) { :past_mending } else { :not_made_up }
   }
 
-  match heard.find_where(beat => beat.grants()?.holder == relative) {
+  match heard.find_where(beat => beat.brings_round_for()?.holder == relative) {
     some(at) => :came_round(made_up_at, at)
     none => :made_up(made_up_at)
   }
 }
 
-spec fn was_won_over(tonight: Evening, relative: Relative, beats: [Beat]) -> Bool {
+spec fn was_brought_round(tonight: Evening, relative: Relative, beats: [Beat]) -> Bool {
   any wish: Wish {
     wish.holder == relative and was_promised(tonight, wish, beats)
   }
@@ -88,8 +88,9 @@ pub spec fn is_borne_out(told: Standing, relative: Relative, ending: Kitchen) ->
     :past_mending => not ending.mended.has(relative)
     :made_up(_) => ending.mended.has(relative)
     :came_round(_, _) => {
-      ending.mended.has(relative)
-        and any wish: Wish { wish.holder == relative and ending.granted.has(wish) }
+      ending.mended.has(relative) and any wish: Wish {
+        wish.holder == relative and ending.brought_round_for.has(wish)
+      }
     }
   }
 }

@@ -17,7 +17,7 @@ pub fn paragraphs(kitchen: Kitchen, tendings: Size) -> List<Text> {
   claim every relative: Relative { tells_of_quarrel(result, kitchen, relative) }
 
   // It tells what came of each promise that brought somebody round.
-  claim every wish in kitchen.granted { result.has(promise_kept(wish, kitchen.vote)) }
+  claim every wish in kitchen.brought_round_for { result.has(promise_kept(wish, kitchen.vote)) }
 
   // It has the best ending if all three came round, and only then.
   claim result.has(best_ending) == every relative: Relative { kitchen.come_round().has(relative) }
@@ -31,7 +31,7 @@ pub fn paragraphs(kitchen: Kitchen, tendings: Size) -> List<Text> {
   // Nothing below disturbs these. Saying so here keeps the proof quick.
   prove told.size == 4 and every relative: Relative { tells_of_quarrel(told, kitchen, relative) }
 
-  told.append(kitchen.granted.map(wish => promise_kept(wish, kitchen.vote)))
+  told.append(kitchen.brought_round_for.map(wish => promise_kept(wish, kitchen.vote)))
   if not kitchen.happy_accidents.is_empty() {
     told.push("And by pure misunderstanding: {kitchen.happy_accidents.map(legacy).join(" ")}")
   }

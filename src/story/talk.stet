@@ -41,7 +41,7 @@ pub fn about_house(talk: HouseTalk, tonight: Evening, come_round: [Relative]) ->
       mum("But the third stair creaks just how he left it. What do you do with a house like that?"),
     ]
     :vote => {
-      count = standing(come_round.has(:davy), come_round.has(:ros))
+      count = count_of_davy_and_ros(come_round.has(:davy), come_round.has(:ros))
       Relative.all.map(relative => declaration(relative, come_round.has(relative)))
         + [mum("{count} This is your last chance, Kit. The house: keep it, or let it go?")]
     }
@@ -58,7 +58,8 @@ table declaration(relative: Relative, has_come_round: Bool) -> Line {
   :ros  | true  => ros("I have come round, and I'll thank you not to stare. I go with Kit.")
 }
 
-table standing(is_davy_round: Bool, is_ros_round: Bool) -> Str {
+// Mum's count before her last call. It leaves out Kit, who may have voted already.
+table count_of_davy_and_ros(is_davy_round: Bool, is_ros_round: Bool) -> Str {
   false | false => "One each."
   true  | false => "That's Ros for keeping, and Davy goes with you."
   false | true  => "That's Davy for selling, and Ros goes with you."
